@@ -1,0 +1,59 @@
+// The rule for who goes next, and what one turn does to everyone's credit.
+//
+// Credit is a member's exact share of the turns so far, less the turns that it had. It's counted in
+// whole parts, of which `unit` make one turn.
+
+pub type Weight = Int where it >= 0
+pub type Unit = Int where it >= 1
+
+pub data Account { weight: Weight, is_suspended: Bool = false, credit: i128 = 0 }
+
+// The weight by which the account shares in turns just now.
+pub fn Account.active_weight(self) -> Weight {
+  if @is_suspended { 0 } else { @weight }
+}
+
+// A turn becomes available when its member isn't ahead, and falls due when it's a whole turn
+// behind.
+fn Account.is_waiting(self, unit: Unit) -> Bool { 0 <= @credit < unit }
+
+fn Account.goes_before(self, other: Account, unit: Unit) -> Bool {
+  // Overdue turns come first, then waiting ones, then those that aren't available. Ranking the
+  // first and last by time as well would let a light member's small debt outrank a heavy member's
+  // large one, and repeated suspensions could then push credit further and further.
+  if not @is_waiting(unit) or not other.is_waiting(unit) { return @credit > other.credit }
+
+  // The time until a turn falls due is in proportion to (unit - credit) / weight.
+  own_wait = (unit - @credit) * other.weight
+  other_wait = (unit - other.credit) * @weight
+
+  // If the heavier one lost a tie, its turn would be pushed up against its following one.
+  own_wait < other_wait or (own_wait == other_wait and @weight > other.weight)
+}
+
+// Returns the position of the account that goes next. Of two that rank the same, it's the earlier.
+fn pick(accounts: [Account], unit: Unit) -> Size? {
+  var best: Size? = none
+  for at, account in accounts {
+    if account.active_weight() == 0 { continue }
+    if best is some(leader) and not account.goes_before(accounts[leader], unit) { continue }
+    best = at
+  }
+
+  best
+}
+
+// Gives one turn, and returns the position of the account that got it. `total` is the sum of the
+// active weights.
+pub fn deal(edit accounts: [Account], total: Int, unit: Unit) -> Size {
+  require total > 0 and unit % total == 0
+
+  picked = pick(accounts, unit) else panic("a total above 0 means that an account is active")
+  parts_per_weight = unit / total
+  for edit account in accounts {
+    account.credit += i128(account.active_weight()) * parts_per_weight
+  }
+
+  accounts[picked].credit -= unit
+  picked
+}
