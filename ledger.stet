@@ -1,0 +1,54 @@
+// Everyone's weight and credit, by position.
+
+import ./accounts { Account, Unit, Weight, deal }
+import ./carry
+
+pub type Ledger {
+  pub readonly accounts: List<Account> = [],
+
+  // The sum of the active weights.
+  pub readonly total: Weight = 0,
+
+  // How many parts of credit make one turn.
+  pub readonly unit: Unit = 1,
+
+  // A change leaves the unit alone until the next turn, so that a run of changes costs one
+  // conversion, and a change that's undone costs no precision.
+  is_changed: Bool = false,
+}
+
+pub fn Ledger.new() -> Ledger { Ledger {} }
+
+// How much more weight would fit.
+pub fn Ledger.room(self) -> Weight { Int.max_value() - @total }
+
+pub fn Ledger.add(edit self, weight: Weight) {
+  require weight <= @room()
+
+  @accounts.push(Account { weight })
+  @total += weight
+  @is_changed = true
+}
+
+// Returns the same credits, in a unit that suits the present weights.
+fn Ledger.prepared(take self) -> Ledger {
+  if not @is_changed or @total == 0 { return self }
+
+  if @accounts.all(account => account.credit == 0) {
+    @unit = @total
+  } else {
+    unit = carry.unit_for(@total, @unit)
+    carry.convert(edit @accounts, @unit, unit)
+    @unit = unit
+  }
+
+  @is_changed = false
+  self
+}
+
+// Gives one turn, and returns the position of the account that got it.
+pub fn Ledger.next(edit self) -> Size? {
+  if @total == 0 { return none }
+  if @is_changed { self = @prepared() }
+  deal(edit @accounts, @total, @unit)
+}
