@@ -9,6 +9,9 @@ pub type Ledger {
   // The sum of the active weights.
   pub readonly total: Weight = 0,
 
+  // The sum of all the weights. It fits in an Int too, so that any member can always be resumed.
+  full_total: Weight = 0,
+
   // How many parts of credit make one turn.
   pub readonly unit: Unit = 1,
 
@@ -20,14 +23,27 @@ pub type Ledger {
 pub fn Ledger.new() -> Ledger { Ledger {} }
 
 // How much more weight would fit.
-pub fn Ledger.room(self) -> Weight { Int.max_value() - @total }
+pub fn Ledger.room(self) -> Weight { Int.max_value() - @full_total }
 
 pub fn Ledger.add(edit self, weight: Weight) {
   require weight <= @room()
 
   @accounts.push(Account { weight })
   @total += weight
+  @full_total += weight
   @is_changed = true
+}
+
+// Gives an account new terms, and leaves its credit alone.
+pub fn Ledger.change(edit self, at: Size, weight: Weight, is_suspended: Bool) {
+  require at < @accounts.size and weight - @accounts[at].weight <= @room()
+
+  before = @accounts[at]
+  after = Account { weight, is_suspended, credit: before.credit }
+  @accounts[at] = after
+  @total += after.active_weight() - before.active_weight()
+  @full_total += after.weight - before.weight
+  if after.active_weight() != before.active_weight() { @is_changed = true }
 }
 
 // Returns the same credits, in a unit that suits the present weights.

@@ -9,16 +9,26 @@ pub module
 import ./ledger { Ledger }
 
 // Why a call was refused. A call that's refused changes nothing.
-pub type Problem = duplicate_member | negative_weight | too_much_weight
+pub type Problem = duplicate_member | unknown_member | negative_weight | too_much_weight
 
 Problem is Shown {
   fn text(self) -> Text {
     match self {
       :duplicate_member => "that member has already been added"
+      :unknown_member => "there's no such member"
       :negative_weight => "a weight can't be negative"
       :too_much_weight => "the weights would add up to more than an Int can hold"
     }
   }
+}
+
+pub data Status {
+  weight: Int,
+  is_suspended: Bool,
+
+  // The member's exact share of the turns so far, less the turns that it had. It's negative if the
+  // member is ahead.
+  credit: F64,
 }
 
 // A member can be any value that a Map can have as a key, such as a name or an id.
@@ -35,8 +45,44 @@ pub fn Rota.add(edit self, take member: Member, weight: Int) fails Problem {
   @ledger.add(weight)
 }
 
+// Changes a member's share of the turns from now on. It keeps its credit, and stays suspended if it
+// is.
+pub fn Rota.set_weight(edit self, member: read Member, weight: Int) fails Problem {
+  at = @position_of(member)
+  account = @ledger.accounts[at]
+  if weight < 0 { fail :negative_weight }
+  if weight - account.weight > @ledger.room() { fail :too_much_weight }
+  @ledger.change(at, weight, account.is_suspended)
+}
+
+// Leaves a member out until it's resumed. Meanwhile it keeps its credit, and earns no more.
+pub fn Rota.suspend(edit self, member: read Member) fails Problem {
+  at = @position_of(member)
+  @ledger.change(at, @ledger.accounts[at].weight, is_suspended: true)
+}
+
+// Ends a member's suspension, if it has one.
+pub fn Rota.resume(edit self, member: read Member) fails Problem {
+  at = @position_of(member)
+  @ledger.change(at, @ledger.accounts[at].weight, is_suspended: false)
+}
+
 // Gives the next turn, and returns whose it is. It's none if no member is active.
 pub fn Rota.next(edit self) -> Member? { @members.key_at(try @ledger.next()) }
 
 // The sum of the active members' weights, which is the number of turns in a cycle.
 pub fn Rota.cycle_length(self) -> Int { @ledger.total }
+
+// The members, in the order they were added.
+pub fn Rota.member_list(self) -> List<Member> { @members.keys() }
+
+// It's none if there's no such member.
+pub fn Rota.status(self, member: read Member) -> Status? {
+  account = @ledger.accounts[try @members.position(member)]
+  credit = F64(account.credit) / F64(@ledger.unit)
+  Status { weight: account.weight, is_suspended: account.is_suspended, credit }
+}
+
+fn Rota.position_of(self, member: read Member) -> Size fails Problem {
+  @members.position(member) else fail :unknown_member
+}

@@ -65,3 +65,89 @@ test "from a fresh start, shares are close and cycles are exact" (weights: List<
     if turn == total { expect counts == weights }
   }
 }
+
+fn credits(rota: Rota<Text>) -> List<F64> {
+  rota.member_list().filter_map(member => rota.status(member)?.credit)
+}
+
+test "a suspended member gets no turns, and comes back with the credit that it left with" {
+  var rota = rota_of([2, 1, 1])
+  expect spell(edit rota, 1) == "a"
+  rota.suspend("b")
+  expect rota.cycle_length() == 3
+
+  // On the third of these turns both are ahead, and c is less so.
+  expect spell(edit rota, 6) == "cacaac"
+  expect rota.status("b") == Status { weight: 1, is_suspended: true, credit: 0.25 }
+  rota.resume("b")
+  expect spell(edit rota, 3) == "aab"
+  expect credits(rota) == [0.0, 0.0, 0.0]
+}
+
+test "the last active member gets every turn, even if it's ahead" {
+  var rota = rota_of([1, 1])
+  expect spell(edit rota, 1) == "a"
+  rota.suspend("b")
+  expect spell(edit rota, 3) == "aaa"
+  rota.suspend("a")
+  expect rota.next() is none
+  expect credits(rota) == [-0.5, 0.5]
+}
+
+test "suspending or resuming twice is the same as once" {
+  var rota = rota_of([5, 2])
+  for _ in 0..2 { rota.suspend("a") }
+  expect rota.cycle_length() == 2
+  for _ in 0..2 { rota.resume("a") }
+  expect spell(edit rota, 7) == "abaabaa"
+}
+
+test "a new weight applies from the next turn, and keeps the credit" {
+  var rota = rota_of([3, 1])
+  expect spell(edit rota, 1) == "a"
+  rota.set_weight("b", 9)
+  expect credits(rota) == [-0.25, 0.25]
+  expect spell(edit rota, 8) == "bbabbbab"
+}
+
+test "a suspended member's weight can change, and still takes up room" {
+  var rota = rota_of([1, 1])
+  rota.suspend("a")
+  rota.set_weight("a", Int.max_value() - 1)
+  expect spell(edit rota, 2) == "bb"
+  expect rota.add("c", 1) fails :too_much_weight
+  rota.resume("a")
+  expect rota.cycle_length() == Int.max_value()
+}
+
+test "a change that's refused changes nothing" {
+  var rota = rota_of([2, 1])
+  before = copy rota
+  expect rota.suspend("z") fails :unknown_member
+  expect rota.resume("z") fails :unknown_member
+  expect rota.set_weight("z", 1) fails :unknown_member
+  expect rota.set_weight("a", Int.min_value()) fails :negative_weight
+  expect rota.set_weight("a", Int.max_value()) fails :too_much_weight
+  expect rota == before and rota.status("z") is none
+}
+
+test "a light member isn't starved by weights that change on every turn" {
+  var rota = rota_of([9, 1]), light_turns = 0
+  for turn in 0..1000 {
+    scale = 1_000_003 + turn * 7919
+    rota.set_weight("a", 9 * scale)
+    rota.set_weight("b", scale)
+    if rota.next() == "b" { light_turns += 1 }
+  }
+
+  expect light_turns == 100
+}
+
+// NOTES.md gives this case as the reason why the limit of one turn is only for fixed weights.
+test "suspensions can leave a member over a turn behind, and it's paid back" {
+  var rota = rota_of([1, 1, 1, 1])
+  for _ in 0..3 { rota.suspend(rota.next() else panic("somebody is active")) }
+  expect credits(rota)[3] == 13.0 / 12.0
+  for member in rota.member_list() { rota.resume(member) }
+  expect rota.next() == "d"
+}
