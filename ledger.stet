@@ -46,6 +46,18 @@ pub fn Ledger.change(edit self, at: Size, weight: Weight, is_suspended: Bool) {
   if after.active_weight() != before.active_weight() { @is_changed = true }
 }
 
+// Closes an account. What it's owed is forgiven to those that are ahead, and what it owes is taken
+// from those that are behind. Otherwise those that stay would drift from 0 as others come and go.
+pub fn Ledger.remove(edit self, at: Size) {
+  require at < @accounts.size
+
+  closed = @accounts.remove(at)
+  carry.write_off(edit @accounts, -closed.credit)
+  @total -= closed.active_weight()
+  @full_total -= closed.weight
+  @is_changed = true
+}
+
 // Returns the same credits, in a unit that suits the present weights.
 fn Ledger.prepared(take self) -> Ledger {
   if not @is_changed or @total == 0 { return self }

@@ -45,6 +45,13 @@ pub fn Rota.add(edit self, take member: Member, weight: Int) fails Problem {
   @ledger.add(weight)
 }
 
+// Forgets a member for good. Its credit is cancelled against the others', which only moves theirs
+// toward 0. To keep its credit for later, suspend it instead.
+pub fn Rota.remove(edit self, member: read Member) fails Problem {
+  @ledger.remove(@position_of(member))
+  @members.retain(other => other != member)
+}
+
 // Changes a member's share of the turns from now on. It keeps its credit, and stays suspended if it
 // is.
 pub fn Rota.set_weight(edit self, member: read Member, weight: Int) fails Problem {

@@ -151,3 +151,32 @@ test "suspensions can leave a member over a turn behind, and it's paid back" {
   for member in rota.member_list() { rota.resume(member) }
   expect rota.next() == "d"
 }
+
+test "removing a member keeps the others in order, and cancels its credit against theirs" {
+  var rota = rota_of([1, 1, 1, 1])
+  expect spell(edit rota, 2) == "ab"
+  rota.remove("a")
+  expect rota.member_list() == ["b", "c", "d"] and rota.cycle_length() == 3
+  expect credits(rota) == [-0.5, 0.0, 0.5]
+  expect spell(edit rota, 3) == "dcb"
+  expect rota.remove("a") fails :unknown_member
+}
+
+test "members that come and go leave no debt behind" {
+  var rota = rota_of([1, 1])
+  for _ in 0..1000 {
+    rota.add("c", 50)
+    _ = rota.next()
+    rota.remove("c")
+  }
+
+  expect credits(rota).all(credit => credit.abs() < 1.0)
+}
+
+test "removing a suspended member frees its room" {
+  var rota = rota_of([Int.max_value()])
+  rota.suspend("a")
+  rota.remove("a")
+  rota.add("a", Int.max_value())
+  expect spell(edit rota, 2) == "aa"
+}
