@@ -30,7 +30,7 @@ pub fn convert(edit accounts: [Account], from: Unit, to: Unit) {
 // Takes `surplus` out of the credits, starting with the first account. A positive surplus comes
 // from those that are owed, and a negative one from those that are ahead. No credit is moved
 // past 0.
-pub fn write_off(edit accounts: [Account], surplus: i128) {
+fn write_off(edit accounts: [Account], surplus: i128) {
   var left = surplus
   for edit account in accounts {
     part = account.credit.clamp(min(left, 0), max(left, 0))

@@ -4,7 +4,10 @@ import ./accounts { Account, Unit, Weight, deal }
 import ./carry
 
 pub type Ledger {
+  // The first `size` of these are in use. The rest have no weight, and hold the credit of members
+  // that were removed.
   pub readonly accounts: List<Account> = [],
+  pub readonly size: Size = 0,
 
   // The sum of the active weights.
   pub readonly total: Weight = 0,
@@ -28,15 +31,14 @@ pub fn Ledger.room(self) -> Weight { Int.max_value() - @full_total }
 pub fn Ledger.add(edit self, weight: Weight) {
   require weight <= @room()
 
-  @accounts.push(Account { weight })
-  @total += weight
-  @full_total += weight
-  @is_changed = true
+  if @size == @accounts.size { @accounts.push(Account { weight: 0 }) }
+  @size += 1
+  @change(@size - 1, weight, is_suspended: false)
 }
 
 // Gives an account new terms, and leaves its credit alone.
 pub fn Ledger.change(edit self, at: Size, weight: Weight, is_suspended: Bool) {
-  require at < @accounts.size and weight - @accounts[at].weight <= @room()
+  require at < @size and weight - @accounts[at].weight <= @room()
 
   before = @accounts[at]
   after = Account { weight, is_suspended, credit: before.credit }
@@ -46,16 +48,15 @@ pub fn Ledger.change(edit self, at: Size, weight: Weight, is_suspended: Bool) {
   if after.active_weight() != before.active_weight() { @is_changed = true }
 }
 
-// Closes an account. What it's owed is forgiven to those that are ahead, and what it owes is taken
-// from those that are behind. Otherwise those that stay would drift from 0 as others come and go.
+// Sets an account aside for the next `add`, credit and all. Cancelling its credit against the
+// others' would let members that come and go take turns from those that stay.
 pub fn Ledger.remove(edit self, at: Size) {
-  require at < @accounts.size
+  require at < @size
 
-  closed = @accounts.remove(at)
-  carry.write_off(edit @accounts, -closed.credit)
-  @total -= closed.active_weight()
-  @full_total -= closed.weight
-  @is_changed = true
+  @change(at, 0, is_suspended: false)
+  vacated = @accounts.remove(at)
+  @accounts.insert(@size - 1, vacated)
+  @size -= 1
 }
 
 // Returns the same credits, in a unit that suits the present weights.

@@ -36,7 +36,8 @@ pub type Rota<Member: Key + Copy + Owned> { members: Set<Member>, ledger: Ledger
 
 pub fn Rota.new() -> Rota<Member> { Rota { members: Set(), ledger: Ledger.new() } }
 
-// Registers a member, with no credit. One whose weight is 0 gets no turns.
+// Registers a member. It starts with no credit, unless it takes the place of one that was removed.
+// One whose weight is 0 gets no turns.
 pub fn Rota.add(edit self, take member: Member, weight: Int) fails Problem {
   if @members.has(member) { fail :duplicate_member }
   if weight < 0 { fail :negative_weight }
@@ -45,8 +46,8 @@ pub fn Rota.add(edit self, take member: Member, weight: Int) fails Problem {
   @ledger.add(weight)
 }
 
-// Forgets a member for good. Its credit is cancelled against the others', which only moves theirs
-// toward 0. To keep its credit for later, suspend it instead.
+// Forgets a member. Nobody else's credit changes, and its own is kept for the next one that's
+// added.
 pub fn Rota.remove(edit self, member: read Member) fails Problem {
   @ledger.remove(@position_of(member))
   @members.retain(other => other != member)

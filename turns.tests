@@ -152,24 +152,28 @@ test "suspensions can leave a member over a turn behind, and it's paid back" {
   expect rota.next() == "d"
 }
 
-test "removing a member keeps the others in order, and cancels its credit against theirs" {
+test "removing a member leaves the others as they were, and its credit to a newcomer" {
   var rota = rota_of([1, 1, 1, 1])
   expect spell(edit rota, 2) == "ab"
   rota.remove("a")
   expect rota.member_list() == ["b", "c", "d"] and rota.cycle_length() == 3
-  expect credits(rota) == [-0.5, 0.0, 0.5]
-  expect spell(edit rota, 3) == "dcb"
+  expect credits(rota) == [-0.5, 0.5, 0.5]
+  expect spell(edit rota, 3) == "cdb"
   expect rota.remove("a") fails :unknown_member
+  rota.add("e", 1)
+  rota.add("f", 1)
+  expect credits(rota) == [-0.5, 0.5, 0.5, -0.5, 0.0]
 }
 
-test "members that come and go leave no debt behind" {
-  var rota = rota_of([1, 1])
+test "members that come and go don't cost the others their share" {
+  var rota = rota_of([1, 1]), letters = ""
   for _ in 0..1000 {
-    rota.add("c", 50)
-    _ = rota.next()
+    rota.add("c", 48)
+    letters.add(spell(edit rota, 1))
     rota.remove("c")
   }
 
+  expect letters.count("a") == 20 and letters.count("b") == 20
   expect credits(rota).all(credit => credit.abs() < 1.0)
 }
 
