@@ -81,3 +81,14 @@ pub fn Ledger.next(edit self) -> Size? {
   if @is_changed { self = @prepared() }
   deal(edit @accounts, @total, @unit)
 }
+
+// Returns the positions that the coming turns will go to, by taking those turns on a copy.
+pub fn Ledger.preview(self, count: Size) -> List<Size> {
+  if @total == 0 { return [] }
+  var ahead = @prepared(), picked = List<Size>()
+  for _ in 0..count {
+    picked.push(deal(edit ahead.accounts, ahead.total, ahead.unit))
+  }
+
+  picked
+}

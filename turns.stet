@@ -78,6 +78,12 @@ pub fn Rota.resume(edit self, member: read Member) fails Problem {
 // Gives the next turn, and returns whose it is. It's none if no member is active.
 pub fn Rota.next(edit self) -> Member? { @members.key_at(try @ledger.next()) }
 
+// Returns whose the coming turns are, if nothing changes, and doesn't take them. It's empty if no
+// member is active.
+pub fn Rota.preview(self, count: Size) -> List<Member> {
+  @ledger.preview(count).map(at => @members.key_at(at))
+}
+
 // The sum of the active members' weights, which is the number of turns in a cycle.
 pub fn Rota.cycle_length(self) -> Int { @ledger.total }
 

@@ -184,3 +184,18 @@ test "removing a suspended member frees its room" {
   rota.add("a", Int.max_value())
   expect spell(edit rota, 2) == "aa"
 }
+
+test "a preview shows the coming turns, and doesn't take them" {
+  var rota = rota_of([5, 2])
+  expect rota.preview(0) == []
+  expect rota.preview(9).join("") == "abaabaaab"
+  expect spell(edit rota, 2) == "ab"
+  rota.set_weight("b", 6)
+  expect rota.preview(30).join("") == spell(edit rota, 30)
+}
+
+test "a preview is empty if nobody is active" {
+  var rota = rota_of([3])
+  rota.suspend("a")
+  expect rota.preview(5) == []
+}
