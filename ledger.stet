@@ -1,6 +1,7 @@
 // Everyone's weight and credit, by position.
 
 import ./accounts { Account, Unit, Weight, deal }
+import ./cycles
 import ./carry
 
 pub type Ledger {
@@ -17,11 +18,14 @@ pub type Ledger {
 
   // How many parts of credit make one turn.
   pub readonly unit: Unit = 1,
-
-  // A change leaves the unit alone until the next turn, so that a run of changes costs one
-  // conversion, and a change that's undone costs no precision.
-  is_changed: Bool = false,
+  phase: Phase = :changed,
 }
+
+// - changed: The unit may not suit the weights. It's left until the next turn, so that a run of
+//   changes costs one conversion, and a change that's undone costs no precision.
+// - fresh: Nobody had any credit when the present weights took effect.
+// - carrying: Somebody did.
+type Phase = changed | fresh | carrying
 
 pub fn Ledger.new() -> Ledger { Ledger {} }
 
@@ -45,7 +49,7 @@ pub fn Ledger.change(edit self, at: Size, weight: Weight, is_suspended: Bool) {
   @accounts[at] = after
   @total += after.active_weight() - before.active_weight()
   @full_total += after.weight - before.weight
-  if after.active_weight() != before.active_weight() { @is_changed = true }
+  if after.active_weight() != before.active_weight() { @phase = :changed }
 }
 
 // Sets an account aside for the next `add`, credit and all. Cancelling its credit against the
@@ -61,24 +65,25 @@ pub fn Ledger.remove(edit self, at: Size) {
 
 // Returns the same credits, in a unit that suits the present weights.
 fn Ledger.prepared(take self) -> Ledger {
-  if not @is_changed or @total == 0 { return self }
+  if @phase != :changed or @total == 0 { return self }
 
   if @accounts.all(account => account.credit == 0) {
     @unit = @total
+    @phase = :fresh
   } else {
     unit = carry.unit_for(@total, @unit)
     carry.convert(edit @accounts, @unit, unit)
     @unit = unit
+    @phase = :carrying
   }
 
-  @is_changed = false
   self
 }
 
 // Gives one turn, and returns the position of the account that got it.
 pub fn Ledger.next(edit self) -> Size? {
   if @total == 0 { return none }
-  if @is_changed { self = @prepared() }
+  if @phase == :changed { self = @prepared() }
   deal(edit @accounts, @total, @unit)
 }
 
@@ -91,4 +96,17 @@ pub fn Ledger.preview(self, count: Size) -> List<Size> {
   }
 
   picked
+}
+
+// Takes `count` cycles of turns, and returns how many of them each account got.
+pub fn Ledger.skip_cycles(edit self, count: Int) -> List<Int> {
+  require count >= 0 and @total.checked_mul(count) is not none
+
+  if count == 0 or @total == 0 { return List.filled(@accounts.size, 0) }
+  if @phase == :changed { self = @prepared() }
+  before = copy @accounts
+
+  // From a fresh start, a cycle ends just where it began.
+  if @phase != :fresh { cycles.skip(edit @accounts, @total, @unit, count) }
+  List.filled_by(before.size, at => cycles.turns_had(before[at], @accounts[at], @unit, count))
 }

@@ -9,7 +9,12 @@ pub module
 import ./ledger { Ledger }
 
 // Why a call was refused. A call that's refused changes nothing.
-pub type Problem = duplicate_member | unknown_member | negative_weight | too_much_weight
+pub type Problem =
+  | duplicate_member
+  | unknown_member
+  | negative_weight
+  | too_much_weight
+  | too_many_turns
 
 Problem is Shown {
   fn text(self) -> Text {
@@ -18,9 +23,12 @@ Problem is Shown {
       :unknown_member => "there's no such member"
       :negative_weight => "a weight can't be negative"
       :too_much_weight => "the weights would add up to more than an Int can hold"
+      :too_many_turns => "those cycles have more turns than an Int can count"
     }
   }
 }
+
+pub type Count = Int where it >= 0
 
 pub data Status {
   weight: Int,
@@ -82,6 +90,17 @@ pub fn Rota.next(edit self) -> Member? { @members.key_at(try @ledger.next()) }
 // member is active.
 pub fn Rota.preview(self, count: Size) -> List<Member> {
   @ledger.preview(count).map(at => @members.key_at(at))
+}
+
+// Does what `count * cycle_length()` calls of `next` would, and returns how many of those turns
+// each member got. From a fresh start that's immediate. After a change, it takes turns one by one
+// until they start to repeat, which is usually within a few cycles.
+pub fn Rota.skip_cycles(edit self, count: Count) -> Map<Member, Int> fails Problem {
+  if @ledger.total.checked_mul(count) is none { fail :too_many_turns }
+  counts = @ledger.skip_cycles(count)
+  var by_member = Map<Member, Int>()
+  for at in 0..@members.size { by_member[@members.key_at(at)] = counts[at] }
+  by_member
 }
 
 // The sum of the active members' weights, which is the number of turns in a cycle.

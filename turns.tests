@@ -199,3 +199,51 @@ test "a preview is empty if nobody is active" {
   rota.suspend("a")
   expect rota.preview(5) == []
 }
+
+test "skipping cycles from a fresh start keeps the place in the cycle" {
+  var rota = rota_of([5, 2])
+  expect spell(edit rota, 2) == "ab"
+  expect rota.skip_cycles(1_000_000_000)
+    == Map.of_pairs([("a", 5_000_000_000), ("b", 2_000_000_000)])
+  expect spell(edit rota, 5) == "aabaa"
+}
+
+test "from a fresh start, even the longest cycle is skipped at once" {
+  var rota = rota_of([1 << 62, (1 << 62) - 1])
+  expect spell(edit rota, 1) == "a"
+  expect rota.skip_cycles(1).values() == [1 << 62, (1 << 62) - 1]
+  before = copy rota
+  expect rota.skip_cycles(2) fails :too_many_turns
+  expect rota == before
+}
+
+test "skipped cycles pay back what was owed, as their turns would" {
+  var rota = rota_of([1, 1, 1, 1])
+  expect spell(edit rota, 1) == "a"
+  rota.suspend("a")
+  expect spell(edit rota, 2) == "bc"
+  rota.set_weight("b", 30)
+  rota.resume("a")
+  var by_hand = copy rota
+  letters = spell(edit by_hand, 5 * 33)
+  expect rota.skip_cycles(5).values() == rota.member_list().map(member => letters.count(member))
+  expect rota == by_hand
+}
+
+test "after a change, weights with a large common factor are still skipped quickly" {
+  var rota = rota_of([1, 1])
+  expect spell(edit rota, 1) == "a"
+  rota.set_weight("a", 5_000_000_000_000)
+  rota.set_weight("b", 2_000_000_000_000)
+
+  // b was half a turn behind, and ends up half a turn ahead.
+  expect rota.skip_cycles(1000).values() == [4_999_999_999_999_999, 2_000_000_000_000_001]
+  expect credits(rota) == [0.5, -0.5]
+}
+
+test "skipping no cycles, or empty ones, gives nobody a turn" {
+  var rota = rota_of([3])
+  expect rota.skip_cycles(0).values() == [0]
+  rota.suspend("a")
+  expect rota.skip_cycles(Int.max_value()).values() == [0]
+}
