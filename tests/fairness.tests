@@ -1,0 +1,94 @@
+// Long runs of changes, judged only by the turns that come out.
+
+import random
+import turns { Rota }
+
+const members = 6
+
+// A rota, and how far behind each member is by an outsider's count.
+data Audit { rota: Rota<Int>, owed: List<F64> }
+
+fn Audit.new() -> Audit {
+  var rota = Rota<Int>.new()
+  for member in 0..members {
+    rota.add(member, 1) catch _ { panic("each member is new") }
+  }
+
+  Audit { rota, owed: List.filled(members, 0.0) }
+}
+
+fn Audit.active_weight(self, member: Int) -> Int {
+  status = @rota.status(member) else panic("nobody is removed")
+  if status.is_suspended { 0 } else { status.weight }
+}
+
+fn Audit.take_turn(edit self) {
+  weights = List.filled_by(members, member => @active_weight(member))
+  picked = @rota.next() else {
+    expect weights.sum() == 0
+    return
+  }
+
+  expect weights[picked] > 0
+  for member, weight in weights { @owed[member] += F64(weight) / F64(weights.sum()) }
+  @owed[picked] -= 1.0
+
+  // No rule can keep this below 1 while members come and go. What matters is that it doesn't grow.
+  expect @owed.all(owed => owed.abs() < F64(members))
+}
+
+test "credit survives thousands of changes that are too varied to carry exactly" {
+  var audit = Audit.new(), rng = random.new(each(0..4))
+  for _ in 0..5000 {
+    member = rng.below(members)
+    match rng.below(4) {
+      0 => audit.rota.suspend(member)
+      1 => audit.rota.resume(member)
+      else => audit.rota.set_weight(member, rng.below(1 << (1 + rng.below(60))))
+    }
+
+    for _ in 0..rng.below(4) { audit.take_turn() }
+  }
+
+  for member, owed in audit.owed {
+    status = audit.rota.status(member) else panic("nobody is removed")
+    expect (status.credit - owed).abs() < 1e-9
+  }
+}
+
+test "a light member can't be used to move credit from one heavy member to another" {
+  var audit = Audit.new()
+  for member in 3..members { audit.rota.suspend(member) }
+  for member in [0, 2] { audit.rota.set_weight(member, 50) }
+
+  // Member 1 is paired with each heavy one in turn, until its credit has gone as far as it will.
+  for round in 0..400 {
+    (active, resting) = if round % 2 == 0 { (0, 2) } else { (2, 0) }
+    audit.rota.resume(active)
+    audit.rota.suspend(resting)
+    var ahead = copy audit, best_wait = 0, best_gain = 0.0
+    for wait in 1..=110 {
+      ahead.take_turn()
+      gain = (ahead.owed[active] - audit.owed[active]) * if active == 0 { 1.0 } else { -1.0 }
+      if gain > best_gain { (best_wait, best_gain) = (wait, gain) }
+    }
+
+    for _ in 0..best_wait { audit.take_turn() }
+  }
+}
+
+type Weight = Int where 1 <= it <= 20
+
+test "after any changes, cycles soon match the weights again" (changes: List<[Weight; members]>) {
+  var audit = Audit.new()
+  for weights in changes {
+    for member, weight in weights { audit.rota.set_weight(member, weight) }
+    audit.take_turn()
+  }
+
+  _ = audit.rota.skip_cycles(members)
+  cycle = audit.rota.preview(audit.rota.cycle_length())
+  for member in 0..members {
+    expect cycle.count(each => each == member) == audit.active_weight(member)
+  }
+}
