@@ -3,6 +3,8 @@
 // Credit is a member's exact share of the turns so far, less the turns that it had. It's counted in
 // whole parts, of which `unit` make one turn.
 
+import ./schedule { is_fair_pick, outranks, share_of, shares_of, winner, winner_is_fair }
+
 pub type Weight = Int where it >= 0
 pub type Unit = Int where it >= 1
 
@@ -18,6 +20,10 @@ pub fn Account.active_weight(self) -> Weight {
 fn Account.is_waiting(self, unit: Unit) -> Bool { 0 <= @credit < unit }
 
 fn Account.goes_before(self, other: Account, unit: Unit) -> Bool {
+  claim if not @is_suspended and not other.is_suspended {
+    result == outranks(share_of(self), share_of(other), unit)
+  }
+
   // Overdue turns come first, then waiting ones, then those that aren't available. Ranking the
   // first and last by time as well would let a light member's small debt outrank a heavy member's
   // large one, and repeated suspensions could then push credit further and further.
@@ -33,8 +39,15 @@ fn Account.goes_before(self, other: Account, unit: Unit) -> Bool {
 
 // Returns the position of the account that goes next. Of two that rank the same, it's the earlier.
 fn pick(accounts: [Account], unit: Unit) -> Size? {
+  claim (result else -1) == winner(shares_of(accounts), unit)
+  claim if result is some(at) { is_fair_pick(shares_of(accounts), unit, at) } by {
+    winner_is_fair(shares_of(accounts), unit)
+  }
+
   var best: Size? = none
   for at, account in accounts {
+    invariant (best else -1) == winner(shares_of(accounts)[..at], unit)
+
     if account.active_weight() == 0 { continue }
     if best is some(leader) and not account.goes_before(accounts[leader], unit) { continue }
     best = at

@@ -1,0 +1,87 @@
+// The schedule as the claims describe it, in exact arithmetic. None of this is compiled.
+
+import ./accounts { Account }
+
+// A member's active weight, and its credit.
+pub spec data Share { weight: Int, credit: Int }
+
+// One turn is `unit` parts of credit, and earns each member `rate` parts for each 1 of its weight.
+pub spec data State { shares: List<Share>, unit: Int, rate: Int }
+
+pub spec fn share_of(account: Account) -> Share {
+  Share { weight: if account.is_suspended { 0 } else { account.weight }, credit: account.credit }
+}
+
+pub spec fn shares_of(accounts: [Account]) -> [Share] { accounts.map(share_of) }
+
+pub spec fn is_available(share: Share) -> Bool { share.weight > 0 and share.credit >= 0 }
+
+// Whether a's turn falls due no later than b's. One that's overdue is due now.
+pub spec fn is_due_as_soon(a: Share, b: Share, unit: Int) -> Bool {
+  max(unit - a.credit, 0) * b.weight <= max(unit - b.credit, 0) * a.weight
+}
+
+// Whether the member at `at` is active, and has the available turn that falls due soonest, if
+// there's any that's available.
+pub spec fn is_fair_pick(shares: [Share], unit: Int, at: Int) -> Bool {
+  0 <= at < shares.size and shares[at].weight > 0 and every other in shares {
+    if is_available(other) {
+      is_available(shares[at]) and is_due_as_soon(shares[at], other, unit)
+    }
+  }
+}
+
+// Ranks two active members in full, including the cases that `is_fair_pick` leaves open.
+pub spec fn outranks(a: Share, b: Share, unit: Int) -> Bool {
+  if not (0 <= a.credit < unit and 0 <= b.credit < unit) { return a.credit > b.credit }
+  if is_due_as_soon(b, a, unit) { is_due_as_soon(a, b, unit) and a.weight > b.weight } else { true }
+}
+
+// The position of the member that goes next, or -1 if nobody is active.
+pub spec fn winner(shares: [Share], unit: Int) -> Int {
+  claim -1 <= result < shares.size
+  claim if result >= 0 {
+    shares[result].weight > 0
+  } else {
+    every share in shares { share.weight <= 0 }
+  }
+
+  last = shares.last() else return -1
+  leader = winner(shares[..shares.size - 1], unit)
+  takes_the_lead = last.weight > 0 and (leader < 0 or outranks(last, shares[leader], unit))
+  if takes_the_lead { shares.size - 1 } else { leader }
+}
+
+proof fn due_order_is_transitive(a: Share, b: Share, c: Share, unit: Int) {
+  require a.weight > 0 and b.weight > 0 and c.weight > 0
+  require is_due_as_soon(a, b, unit) and is_due_as_soon(b, c, unit)
+  claim is_due_as_soon(a, c, unit)
+}
+
+pub proof fn winner_is_fair(shares: [Share], unit: Int) {
+  require unit > 0
+  claim winner(shares, unit) < 0 or is_fair_pick(shares, unit, winner(shares, unit))
+
+  if shares.last() is some(last) {
+    spec earlier = shares[..shares.size - 1]
+    spec leader = winner(earlier, unit)
+    winner_is_fair(earlier, unit)
+    if leader >= 0 and last.weight > 0 {
+      if outranks(last, shares[leader], unit) {
+        prove if is_available(shares[leader]) {
+          is_available(last) and is_due_as_soon(last, shares[leader], unit)
+        }
+
+        prove every other in earlier {
+          if is_available(other) { is_available(last) and is_due_as_soon(last, other, unit) }
+        } by {
+          due_order_is_transitive(last, shares[leader], other, unit)
+        }
+      } else {
+        prove if is_available(last) {
+          is_available(shares[leader]) and is_due_as_soon(shares[leader], last, unit)
+        }
+      }
+    }
+  }
+}
