@@ -3,7 +3,7 @@
 // Credit is a member's exact share of the turns so far, less the turns that it had. It's counted in
 // whole parts, of which `unit` make one turn.
 
-import ./schedule { is_fair_pick, outranks, share_of, shares_of, winner, winner_is_fair }
+import ./schedule { is_fair_pick, outranks, share_of, shares_of, state_of, winner, winner_is_fair }
 
 pub type Weight = Int where it >= 0
 pub type Unit = Int where it >= 1
@@ -60,6 +60,9 @@ fn pick(accounts: [Account], unit: Unit) -> Size? {
 // active weights.
 pub fn deal(edit accounts: [Account], total: Int, unit: Unit) -> Size {
   require total > 0 and unit % total == 0
+  claim result < accounts.size and result == state_of(old accounts, total, unit).whose_turn()
+  claim state_of(accounts, total, unit) == state_of(old accounts, total, unit).step()
+  claim have_same_terms(accounts, old accounts)
 
   picked = pick(accounts, unit) else panic("a total above 0 means that an account is active")
   parts_per_weight = unit / total
@@ -69,4 +72,11 @@ pub fn deal(edit accounts: [Account], total: Int, unit: Unit) -> Size {
 
   accounts[picked].credit -= unit
   picked
+}
+
+// Whether two lists of accounts differ only in their credit.
+pub spec fn have_same_terms(a: [Account], b: [Account]) -> Bool {
+  a.size == b.size and every at in 0..a.size {
+    a[at].weight == b[at].weight and a[at].is_suspended == b[at].is_suspended
+  }
 }

@@ -14,6 +14,10 @@ pub spec fn share_of(account: Account) -> Share {
 
 pub spec fn shares_of(accounts: [Account]) -> [Share] { accounts.map(share_of) }
 
+pub spec fn state_of(accounts: [Account], total: Int, unit: Int) -> State {
+  State { shares: shares_of(accounts), unit, rate: if total > 0 { unit / total } else { 0 } }
+}
+
 pub spec fn is_available(share: Share) -> Bool { share.weight > 0 and share.credit >= 0 }
 
 // Whether a's turn falls due no later than b's. One that's overdue is due now.
@@ -83,5 +87,88 @@ pub proof fn winner_is_fair(shares: [Share], unit: Int) {
         }
       }
     }
+  }
+}
+
+pub spec fn total_weight(shares: [Share]) -> Int { shares.sum(share => share.weight) }
+pub spec fn total_credit(shares: [Share]) -> Int { shares.sum(share => share.credit) }
+
+// Whether somebody is active, and what the members earn in a turn adds up to one turn.
+pub spec fn State.is_ready(self) -> Bool {
+  @unit > 0
+    and @rate > 0
+    and @unit == @rate * total_weight(@shares)
+    and every share in @shares { share.weight >= 0 }
+}
+
+pub spec fn State.whose_turn(self) -> Int { winner(@shares, @unit) }
+
+pub spec fn earned(share: Share, parts_per_weight: Int) -> Share {
+  Share { weight: share.weight, credit: share.credit + share.weight * parts_per_weight }
+}
+
+// The state after one turn.
+pub spec fn State.step(self) -> State {
+  at = @whose_turn()
+  if at < 0 { return self }
+  shares = @shares.map(share => earned(share, @rate))
+  paid = Share { weight: shares[at].weight, credit: shares[at].credit - @unit }
+  State { ..self, shares: shares.with_item_at(at, paid) }
+}
+
+// The state after some turns.
+pub spec fn State.after(self, turns: Int) -> State {
+  if turns <= 0 { self } else { @after(turns - 1).step() }
+}
+
+// Whose the coming turns are.
+pub spec fn State.coming(self, turns: Int) -> [Int] {
+  claim result.size == max(turns, 0)
+
+  if turns <= 0 { [] } else { @coming(turns - 1) + [@after(turns - 1).whose_turn()] }
+}
+
+// In a turn, everyone earns their exact share, and the member that's picked pays one turn.
+pub proof fn one_turn(state: State) {
+  require state.is_ready()
+
+  spec next = state.step()
+  claim is_fair_pick(state.shares, state.unit, state.whose_turn())
+  claim next.unit == state.unit
+    and next.rate == state.rate
+    and next.shares.size == state.shares.size
+  claim every at, share in state.shares {
+    next.shares[at].weight == share.weight
+      and next.shares[at].credit
+        == share.credit
+          + share.weight * state.rate
+          - if at == state.whose_turn() { state.unit } else { 0 }
+  }
+
+  claim next.is_ready()
+
+  winner_is_fair(state.shares, state.unit)
+}
+
+// The same, over any number of turns.
+pub proof fn many_turns(state: State, turns: Int) {
+  require state.is_ready() and turns >= 0
+
+  spec later = state.after(turns)
+  claim later.is_ready()
+  claim later.unit == state.unit
+    and later.rate == state.rate
+    and later.shares.size == state.shares.size
+  claim every at, share in state.shares {
+    later.shares[at].weight == share.weight
+      and later.shares[at].credit
+        == share.credit
+          + turns * share.weight * state.rate
+          - state.coming(turns).count_of(at) * state.unit
+  }
+
+  if turns > 0 {
+    many_turns(state, turns - 1)
+    one_turn(state.after(turns - 1))
   }
 }
