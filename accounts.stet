@@ -63,10 +63,14 @@ pub fn deal(edit accounts: [Account], total: Int, unit: Unit) -> Size {
   claim result < accounts.size and result == state_of(old accounts, total, unit).whose_turn()
   claim state_of(accounts, total, unit) == state_of(old accounts, total, unit).step()
   claim have_same_terms(accounts, old accounts)
+  claim if total == active_sum(old accounts) { credit_sum(accounts) == credit_sum(old accounts) }
 
   picked = pick(accounts, unit) else panic("a total above 0 means that an account is active")
   parts_per_weight = unit / total
-  for edit account in accounts {
+  for at, edit account in accounts {
+    invariant credit_sum(accounts)
+      == credit_sum(old accounts) + active_sum((old accounts)[..at]) * parts_per_weight
+
     account.credit += i128(account.active_weight()) * parts_per_weight
   }
 
@@ -79,4 +83,10 @@ pub spec fn have_same_terms(a: [Account], b: [Account]) -> Bool {
   a.size == b.size and every at in 0..a.size {
     a[at].weight == b[at].weight and a[at].is_suspended == b[at].is_suspended
   }
+}
+
+pub spec fn credit_sum(accounts: [Account]) -> Int { accounts.sum(account => account.credit) }
+
+pub spec fn active_sum(accounts: [Account]) -> Int {
+  accounts.sum(account => account.active_weight())
 }

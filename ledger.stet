@@ -1,8 +1,9 @@
 // Everyone's weight and credit, by position.
 
-import ./accounts { Account, Unit, Weight, deal }
-import ./cycles
+import ./accounts { Account, Unit, Weight, active_sum, credit_sum, deal, have_same_terms }
 import ./carry
+import ./cycles
+import ./schedule { State, state_of }
 
 pub type Ledger {
   // The first `size` of these are in use. The rest have no weight, and hold the credit of members
@@ -20,6 +21,11 @@ pub type Ledger {
   pub readonly unit: Unit = 1,
   phase: Phase = :changed,
 }
+  claim @size <= @accounts.size and every at in @size..@accounts.size { @accounts[at].weight == 0 }
+  claim @total == active_sum(@accounts)
+  claim @full_total == @accounts.sum(account => account.weight)
+  claim credit_sum(@accounts) == 0
+  claim @phase == :changed or (@total > 0 and @unit % @total == 0)
 
 // - changed: The unit may not suit the weights. It's left until the next turn, so that a run of
 //   changes costs one conversion, and a change that's undone costs no precision.
@@ -34,6 +40,9 @@ pub fn Ledger.room(self) -> Weight { Int.max_value() - @full_total }
 
 pub fn Ledger.add(edit self, weight: Weight) {
   require weight <= @room()
+  claim @size == old @size + 1 and @unit == old @unit
+  claim @accounts[..old @size] == (old @accounts)[..old @size]
+  claim @accounts[old @size].weight == weight and not @accounts[old @size].is_suspended
 
   if @size == @accounts.size { @accounts.push(Account { weight: 0 }) }
   @size += 1
@@ -43,6 +52,9 @@ pub fn Ledger.add(edit self, weight: Weight) {
 // Gives an account new terms, and leaves its credit alone.
 pub fn Ledger.change(edit self, at: Size, weight: Weight, is_suspended: Bool) {
   require at < @size and weight - @accounts[at].weight <= @room()
+  claim @size == old @size and @unit == old @unit
+  claim @accounts
+    == (old @accounts).with_item_at(at, Account { ..(old @accounts)[at], weight, is_suspended })
 
   before = @accounts[at]
   after = Account { weight, is_suspended, credit: before.credit }
@@ -56,6 +68,8 @@ pub fn Ledger.change(edit self, at: Size, weight: Weight, is_suspended: Bool) {
 // others' would let members that come and go take turns from those that stay.
 pub fn Ledger.remove(edit self, at: Size) {
   require at < @size
+  claim @size == old @size - 1 and @unit == old @unit
+  claim @accounts[..@size] == (old @accounts)[..old @size].without(at)
 
   @change(at, 0, is_suspended: false)
   vacated = @accounts.remove(at)
@@ -64,7 +78,18 @@ pub fn Ledger.remove(edit self, at: Size) {
 }
 
 // Returns the same credits, in a unit that suits the present weights.
-fn Ledger.prepared(take self) -> Ledger {
+pub fn Ledger.prepared(take self) -> Ledger {
+  claim result.size == old @size and result.total == old @total
+  claim have_same_terms(result.accounts, old @accounts)
+  claim result.total == 0 or (result.phase != :changed and result.state().is_ready())
+
+  // Credit is carried exactly, as long as the old unit times the new total fits in an Int.
+  claim if old @unit * old @total <= Int.max_value() {
+    every at, account in result.accounts {
+      account.credit * old @unit == (old @accounts)[at].credit * result.unit
+    }
+  }
+
   if @phase != :changed or @total == 0 { return self }
 
   if @accounts.all(account => account.credit == 0) {
@@ -82,6 +107,20 @@ fn Ledger.prepared(take self) -> Ledger {
 
 // Gives one turn, and returns the position of the account that got it.
 pub fn Ledger.next(edit self) -> Size? {
+  spec start = (old self).prepared().state()
+  claim @size == old @size and @total == old @total and have_same_terms(@accounts, old @accounts)
+  claim if result is some(at) {
+    at < @size
+      and @accounts[at].active_weight() > 0
+      and at == start.whose_turn()
+      and @state() == start.step()
+      and @phase != :changed
+  } else {
+    self == old self
+  }
+
+  claim (result is none) == @accounts.all(account => account.active_weight() == 0)
+
   if @total == 0 { return none }
   if @phase == :changed { self = @prepared() }
   deal(edit @accounts, @total, @unit)
@@ -110,3 +149,5 @@ pub fn Ledger.skip_cycles(edit self, count: Int) -> List<Int> {
   if @phase != :fresh { cycles.skip(edit @accounts, @total, @unit, count) }
   List.filled_by(before.size, at => cycles.turns_had(before[at], @accounts[at], @unit, count))
 }
+
+pub spec fn Ledger.state(self) -> State { state_of(@accounts, @total, @unit) }

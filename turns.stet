@@ -6,7 +6,9 @@
 
 pub module
 
+import ./accounts { Account, have_same_terms }
 import ./ledger { Ledger }
+import ./schedule { is_fair_pick, one_turn }
 
 // Why a call was refused. A call that's refused changes nothing.
 pub type Problem =
@@ -41,12 +43,21 @@ pub data Status {
 
 // A member can be any value that a Map can have as a key, such as a name or an id.
 pub type Rota<Member: Key + Copy + Owned> { members: Set<Member>, ledger: Ledger }
+  claim @members.size == @ledger.size
 
 pub fn Rota.new() -> Rota<Member> { Rota { members: Set(), ledger: Ledger.new() } }
 
 // Registers a member. It starts with no credit, unless it takes the place of one that was removed.
 // One whose weight is 0 gets no turns.
 pub fn Rota.add(edit self, take member: Member, weight: Int) fails Problem {
+  claim fails == ((old @members).has(old member) or not (0 <= weight <= (old @ledger).room()))
+  claim if fails { identical(self, old self) }
+  claim if succeeds {
+    @account(old member) is some(added) and added.weight == weight and not added.is_suspended
+  }
+
+  claim @keeps_others(old self, old member)
+
   if @members.has(member) { fail :duplicate_member }
   if weight < 0 { fail :negative_weight }
   if weight > @ledger.room() { fail :too_much_weight }
@@ -57,13 +68,35 @@ pub fn Rota.add(edit self, take member: Member, weight: Int) fails Problem {
 // Forgets a member. Nobody else's credit changes, and its own is kept for the next one that's
 // added.
 pub fn Rota.remove(edit self, member: read Member) fails Problem {
-  @ledger.remove(@position_of(member))
+  claim fails == not (old @members).has(member)
+  claim @account(member) is none
+  claim @keeps_others(old self, member)
+
+  at = @position_of(member)
+  @ledger.remove(at)
   @members.retain(other => other != member)
+  prove @members.keys() == (old @members).keys().filter(other => other != member)
+  proof filter_drops_one((old @members).keys(), at, other => other != member)
+  prove @members.keys() == (old @members).keys().without(at)
+  prove every other: Member {
+    if other != member and (old @members).position(other) is some(was) {
+      @members.position(other) == if was < at { was } else { was - 1 }
+    }
+  }
 }
 
 // Changes a member's share of the turns from now on. It keeps its credit, and stays suspended if it
 // is.
 pub fn Rota.set_weight(edit self, member: read Member, weight: Int) fails Problem {
+  claim if (old self).account(member) is some(was)
+      and 0 <= weight <= was.weight + (old @ledger).room() {
+    succeeds and @account(member) == Account { ..was, weight }
+  } else {
+    fails and identical(self, old self)
+  }
+
+  claim @keeps_others(old self, member)
+
   at = @position_of(member)
   account = @ledger.accounts[at]
   if weight < 0 { fail :negative_weight }
@@ -73,18 +106,59 @@ pub fn Rota.set_weight(edit self, member: read Member, weight: Int) fails Proble
 
 // Leaves a member out until it's resumed. Meanwhile it keeps its credit, and earns no more.
 pub fn Rota.suspend(edit self, member: read Member) fails Problem {
+  claim if (old self).account(member) is some(was) {
+    succeeds and @account(member) == Account { ..was, is_suspended: true }
+  } else {
+    fails and identical(self, old self)
+  }
+
+  claim @keeps_others(old self, member)
+
   at = @position_of(member)
   @ledger.change(at, @ledger.accounts[at].weight, is_suspended: true)
 }
 
 // Ends a member's suspension, if it has one.
 pub fn Rota.resume(edit self, member: read Member) fails Problem {
+  claim if (old self).account(member) is some(was) {
+    succeeds and @account(member) == Account { ..was, is_suspended: false }
+  } else {
+    fails and identical(self, old self)
+  }
+
+  claim @keeps_others(old self, member)
+
   at = @position_of(member)
   @ledger.change(at, @ledger.accounts[at].weight, is_suspended: false)
 }
 
 // Gives the next turn, and returns whose it is. It's none if no member is active.
-pub fn Rota.next(edit self) -> Member? { @members.key_at(try @ledger.next()) }
+pub fn Rota.next(edit self) -> Member? {
+  // A suspended member is never picked, and somebody is picked whenever anybody is active.
+  claim if result is some(member) { (old self).is_active(member) }
+  claim every member in old @members {
+    if (old self).is_active(member) { result is not none }
+  }
+
+  // The turn goes to the available member whose turn falls due soonest.
+  spec start = (old @ledger).prepared().state()
+  claim if result is some(member) {
+    @members.position(member) is some(at) and is_fair_pick(start.shares, start.unit, at)
+  } by {
+    if start.is_ready() { one_turn(start) }
+  }
+
+  // Everyone earns their share, and that member pays one turn.
+  claim if result is some(member) {
+    @members.position(member) == start.whose_turn() and @ledger.state() == start.step()
+  }
+
+  // Nobody's weight changes, and nobody's suspension ends.
+  claim identical(@members, old @members)
+    and have_same_terms(@ledger.accounts, old @ledger.accounts)
+
+  @members.key_at(try @ledger.next())
+}
 
 // Returns whose the coming turns are, if nothing changes, and doesn't take them. It's empty if no
 // member is active.
@@ -118,4 +192,31 @@ pub fn Rota.status(self, member: read Member) -> Status? {
 
 fn Rota.position_of(self, member: read Member) -> Size fails Problem {
   @members.position(member) else fail :unknown_member
+}
+
+// The claims above are written in terms of these definitions, which are never compiled.
+
+spec fn Rota.account(self, member: read Member) -> Account? {
+  @ledger.accounts[try @members.position(member)]
+}
+
+spec fn Rota.is_active(self, member: read Member) -> Bool {
+  @account(member) is some(account) and account.weight > 0 and not account.is_suspended
+}
+
+// Whether everyone but `member` has the weight, suspension and credit that they had before.
+spec fn Rota.keeps_others(self, before: Rota<Member>, member: read Member) -> Bool {
+  @ledger.unit == before.ledger.unit
+    and every other: Member { other == member or @account(other) == before.account(other) }
+}
+
+proof fn filter_drops_one<T: Exact>(items: [T], at: Int, keep: fn(T) -> Bool) {
+  require 0 <= at < items.size and every i, item in items { keep(item) == (i != at) }
+  claim identical(items.filter(keep), items.without(at))
+
+  filter_all(items[..at], keep)
+  filter_all(items[at + 1..], keep)
+  filter_join(items[..at], [items[at]], keep)
+  filter_join(items[..at] + [items[at]], items[at + 1..], keep)
+  prove identical(items, items[..at] + [items[at]] + items[at + 1..])
 }
