@@ -3,6 +3,7 @@
 import ./accounts { Account, Unit, Weight, active_sum, credit_sum, deal, have_same_terms }
 import ./carry
 import ./cycles
+import ./fairness { comes_from_fresh_start, fresh_start_begins, fresh_start_goes_on }
 import ./schedule { State, state_of }
 
 pub type Ledger {
@@ -26,6 +27,7 @@ pub type Ledger {
   claim @full_total == @accounts.sum(account => account.weight)
   claim credit_sum(@accounts) == 0
   claim @phase == :changed or (@total > 0 and @unit % @total == 0)
+  claim if @phase == :fresh { comes_from_fresh_start(state_of(@accounts, @total, @unit)) }
 
 // - changed: The unit may not suit the weights. It's left until the next turn, so that a run of
 //   changes costs one conversion, and a change that's undone costs no precision.
@@ -46,6 +48,7 @@ pub fn Ledger.add(edit self, weight: Weight) {
 
   if @size == @accounts.size { @accounts.push(Account { weight: 0 }) }
   @size += 1
+  @phase = :changed
   @change(@size - 1, weight, is_suspended: false)
 }
 
@@ -75,6 +78,7 @@ pub fn Ledger.remove(edit self, at: Size) {
   vacated = @accounts.remove(at)
   @accounts.insert(@size - 1, vacated)
   @size -= 1
+  @phase = :changed
 }
 
 // Returns the same credits, in a unit that suits the present weights.
@@ -95,6 +99,7 @@ pub fn Ledger.prepared(take self) -> Ledger {
   if @accounts.all(account => account.credit == 0) {
     @unit = @total
     @phase = :fresh
+    proof fresh_start_begins(state_of(@accounts, @total, @unit))
   } else {
     unit = carry.unit_for(@total, @unit)
     carry.convert(edit @accounts, @unit, unit)
@@ -123,6 +128,10 @@ pub fn Ledger.next(edit self) -> Size? {
 
   if @total == 0 { return none }
   if @phase == :changed { self = @prepared() }
+  prove if @phase == :fresh { comes_from_fresh_start(@state().step()) } by {
+    fresh_start_goes_on(@state())
+  }
+
   deal(edit @accounts, @total, @unit)
 }
 

@@ -172,3 +172,10 @@ pub proof fn many_turns(state: State, turns: Int) {
     one_turn(state.after(turns - 1))
   }
 }
+
+pub proof fn turns_add_up(state: State, first: Int, second: Int) {
+  require first >= 0 and second >= 0
+  claim state.after(first).after(second) == state.after(first + second)
+
+  if second > 0 { turns_add_up(state, first, second - 1) }
+}
