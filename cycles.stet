@@ -4,23 +4,53 @@
 // weights. They're played out until the credits repeat, and the rest would then change nothing.
 
 import ./accounts { Account, Unit, active_sum, credit_sum, deal, have_same_terms }
+import ./schedule { repeats_again, state_of, turns_add_up }
 
 // Leaves the accounts as `count * total` turns would.
 pub fn skip(edit accounts: [Account], total: Int, unit: Unit, count: Int) {
   require total > 0 and unit % total == 0 and count >= 0
   proved require total == active_sum(accounts)
+  spec start = state_of(old accounts, total, unit)
+  claim state_of(accounts, total, unit) == start.after(count * total)
   claim have_same_terms(accounts, old accounts) and credit_sum(accounts) == credit_sum(old accounts)
 
-  // Weights of 500 and 200 repeat after a round of 7 turns, so their cycle is 100 rounds.
-  var rounds_per_cycle = total
-  for account in accounts {
-    rounds_per_cycle = rounds_per_cycle.gcd(account.active_weight())
-  }
+  length = round_length(accounts, total)
+  rounds = count * (total / length)
+  prove rounds * length == count * total
+  for round in 0..rounds {
+    invariant state_of(accounts, total, unit) == start.after(round * length)
 
-  for _ in 0..count * rounds_per_cycle {
     before = copy accounts
-    for _ in 0..total / rounds_per_cycle { _ = deal(edit accounts, total, unit) }
-    if accounts == before { return }
+    deal_many(edit accounts, total, unit, length)
+    proof turns_add_up(start, round * length, length)
+    if accounts == before {
+      proof repeats_again(start.after(round * length), length, rounds - round)
+      proof turns_add_up(start, round * length, (rounds - round) * length)
+      return
+    }
+  }
+}
+
+// The fewest turns that could match the weights exactly. For weights of 500 and 200, that's 7.
+fn round_length(accounts: [Account], total: Int) -> Int {
+  require total > 0
+  claim result > 0 and total % result == 0
+
+  var common_factor = 0
+  for account in accounts { common_factor = common_factor.gcd(account.active_weight()) }
+  total / common_factor.gcd(total)
+}
+
+fn deal_many(edit accounts: [Account], total: Int, unit: Unit, turns: Int) {
+  require total > 0 and unit % total == 0 and turns >= 0
+  proved require total == active_sum(accounts)
+  claim state_of(accounts, total, unit) == state_of(old accounts, total, unit).after(turns)
+  claim have_same_terms(accounts, old accounts) and credit_sum(accounts) == credit_sum(old accounts)
+
+  for turn in 0..turns {
+    invariant state_of(accounts, total, unit) == state_of(old accounts, total, unit).after(turn)
+
+    _ = deal(edit accounts, total, unit)
   }
 }
 

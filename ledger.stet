@@ -3,8 +3,10 @@
 import ./accounts { Account, Unit, Weight, active_sum, credit_sum, deal, have_same_terms }
 import ./carry
 import ./cycles
-import ./fairness { comes_from_fresh_start, fresh_start_begins, fresh_start_goes_on }
-import ./schedule { State, state_of }
+import ./fairness {
+  comes_from_fresh_start, fresh_start_begins, fresh_start_goes_on, fresh_start_repeats,
+}
+import ./schedule { State, many_turns, repeats_again, state_of }
 
 pub type Ledger {
   // The first `size` of these are in use. The rest have no weight, and hold the credit of members
@@ -137,10 +139,21 @@ pub fn Ledger.next(edit self) -> Size? {
 
 // Returns the positions that the coming turns will go to, by taking those turns on a copy.
 pub fn Ledger.preview(self, count: Size) -> List<Size> {
+  claim result.size == if @total == 0 { 0 } else { count }
+  claim every at in result { at < @size }
+  claim every turn, at in result { at == @prepared().state().after(turn).whose_turn() }
+
   if @total == 0 { return [] }
-  var ahead = @prepared(), picked = List<Size>()
-  for _ in 0..count {
-    picked.push(deal(edit ahead.accounts, ahead.total, ahead.unit))
+  start = @prepared()
+  var ahead = copy start.accounts, picked = List<Size>()
+  for turn in 0..count {
+    invariant state_of(ahead, start.total, start.unit) == start.state().after(turn)
+    invariant have_same_terms(ahead, @accounts) and picked.size == turn
+    invariant every earlier, at in picked {
+      at < @size and at == start.state().after(earlier).whose_turn()
+    }
+
+    picked.push(deal(edit ahead, start.total, start.unit))
   }
 
   picked
@@ -149,13 +162,41 @@ pub fn Ledger.preview(self, count: Size) -> List<Size> {
 // Takes `count` cycles of turns, and returns how many of them each account got.
 pub fn Ledger.skip_cycles(edit self, count: Int) -> List<Int> {
   require count >= 0 and @total.checked_mul(count) is not none
+  spec start = (old self).prepared().state()
+  spec turns = count * old @total
+  claim @size == old @size and @total == old @total and have_same_terms(@accounts, old @accounts)
+  claim if turns == 0 {
+    self == old self
+  } else {
+    @state() == start.after(turns) and @phase != :changed
+  }
+
+  claim result.size == @accounts.size
+  claim every at, had in result { had == start.coming(turns).count_of(at) }
 
   if count == 0 or @total == 0 { return List.filled(@accounts.size, 0) }
   if @phase == :changed { self = @prepared() }
   before = copy @accounts
 
   // From a fresh start, a cycle ends just where it began.
+  prove if @phase == :fresh { start.after(turns) == start } by {
+    fresh_start_repeats(start)
+    repeats_again(start, @total, count)
+  }
+
   if @phase != :fresh { cycles.skip(edit @accounts, @total, @unit, count) }
+  proof many_turns(start, turns)
+  prove turns * start.rate == count * @unit
+  prove every at in 0..before.size {
+    before[at].credit - @accounts[at].credit
+      == (start.coming(turns).count_of(at) - count * before[at].active_weight()) * @unit
+  }
+
+  prove every at in 0..before.size {
+    (before[at].credit - @accounts[at].credit) / @unit
+      == start.coming(turns).count_of(at) - count * before[at].active_weight()
+  }
+
   List.filled_by(before.size, at => cycles.turns_had(before[at], @accounts[at], @unit, count))
 }
 

@@ -179,3 +179,13 @@ pub proof fn turns_add_up(state: State, first: Int, second: Int) {
 
   if second > 0 { turns_add_up(state, first, second - 1) }
 }
+
+pub proof fn repeats_again(state: State, period: Int, times: Int) {
+  require period >= 0 and times >= 0 and state.after(period) == state
+  claim state.after(times * period) == state
+
+  if times > 0 {
+    repeats_again(state, period, times - 1)
+    turns_add_up(state, (times - 1) * period, period)
+  }
+}

@@ -163,6 +163,11 @@ pub fn Rota.next(edit self) -> Member? {
 // Returns whose the coming turns are, if nothing changes, and doesn't take them. It's empty if no
 // member is active.
 pub fn Rota.preview(self, count: Size) -> List<Member> {
+  claim result.size == if @cycle_length() == 0 { 0 } else { count }
+  claim every turn, member in result {
+    @members.position(member) == @ledger.prepared().state().after(turn).whose_turn()
+  }
+
   @ledger.preview(count).map(at => @members.key_at(at))
 }
 
@@ -170,10 +175,40 @@ pub fn Rota.preview(self, count: Size) -> List<Member> {
 // each member got. From a fresh start that's immediate. After a change, it takes turns one by one
 // until they start to repeat, which is usually within a few cycles.
 pub fn Rota.skip_cycles(edit self, count: Count) -> Map<Member, Int> fails Problem {
+  spec start = (old @ledger).prepared().state()
+  spec skipped = count * (old self).cycle_length()
+  claim fails == (skipped > Int.max_value())
+  claim if fails or skipped == 0 {
+    identical(self, old self)
+  } else {
+    @ledger.state() == start.after(skipped)
+  }
+
+  claim if succeeds {
+    result.size == @members.size and every at in 0..@members.size {
+      result.key_at(at) == @members.key_at(at)
+        and result.value_at(at) == start.coming(skipped).count_of(at)
+    }
+  }
+
+  claim identical(@members, old @members)
+    and have_same_terms(@ledger.accounts, old @ledger.accounts)
+
   if @ledger.total.checked_mul(count) is none { fail :too_many_turns }
   counts = @ledger.skip_cycles(count)
   var by_member = Map<Member, Int>()
-  for at in 0..@members.size { by_member[@members.key_at(at)] = counts[at] }
+  for at in 0..@members.size {
+    invariant by_member.size == at
+    invariant every done in 0..at {
+      by_member.key_at(done) == @members.key_at(done) and by_member.value_at(done) == counts[done]
+    }
+
+    prove every done in 0..=at { @members.position(@members.key_at(done)) == done }
+    prove every done in 0..at { by_member.key_at(done) != @members.key_at(at) }
+    prove by_member.position(@members.key_at(at)) is none
+    by_member[@members.key_at(at)] = counts[at]
+  }
+
   by_member
 }
 
