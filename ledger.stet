@@ -201,3 +201,5 @@ pub fn Ledger.skip_cycles(edit self, count: Int) -> List<Int> {
 }
 
 pub spec fn Ledger.state(self) -> State { state_of(@accounts, @total, @unit) }
+
+pub spec fn Ledger.is_prepared(self) -> Bool { @phase != :changed }

@@ -6,9 +6,12 @@
 
 pub module
 
+part laws
+
 import ./accounts { Account, have_same_terms }
+import ./fairness { is_fresh, within_one_turn }
 import ./ledger { Ledger }
-import ./schedule { is_fair_pick, one_turn }
+import ./schedule { is_fair_pick, many_turns, one_turn }
 
 // Why a call was refused. A call that's refused changes nothing.
 pub type Problem =

@@ -1,0 +1,105 @@
+// The promises that take several calls to state. Each is a function that makes those calls, and is
+// only here for its claims.
+
+part of turns
+
+// Calls `next` some number of times, and returns who got the turns.
+fn take_turns(edit rota: Rota<Int>, count: Size) -> List<Int> {
+  spec start = (old rota.ledger).prepared().state()
+  claim identical(rota.members, old rota.members)
+  claim have_same_terms(rota.ledger.accounts, old rota.ledger.accounts)
+  claim if count == 0 or (old rota).cycle_length() == 0 {
+    result.size == 0 and identical(rota, old rota)
+  } else {
+    result.size == count and rota.ledger.state() == start.after(count)
+  }
+
+  claim every turn, member in result {
+    rota.members.position(member) == start.after(turn).whose_turn()
+  }
+
+  claim every at in 0..rota.members.size {
+    result.count_of(rota.members.key_at(at)) == start.coming(result.size).count_of(at)
+  }
+
+  var picked = List<Int>()
+  for turn in 0..count {
+    invariant identical(rota.members, old rota.members)
+    invariant have_same_terms(rota.ledger.accounts, old rota.ledger.accounts)
+    invariant rota.ledger.total == old rota.ledger.total
+    invariant if turn == 0 or (old rota).cycle_length() == 0 {
+      picked.size == 0 and identical(rota, old rota)
+    } else {
+      picked.size == turn and rota.ledger.state() == start.after(turn) and rota.ledger.is_prepared()
+    }
+
+    invariant every earlier, member in picked {
+      rota.members.position(member) == start.after(earlier).whose_turn()
+    }
+
+    invariant every at in 0..rota.members.size {
+      picked.count_of(rota.members.key_at(at)) == start.coming(picked.size).count_of(at)
+    }
+
+    if rota.next() is some(member) { picked.push(member) }
+  }
+
+  picked
+}
+
+// A preview equals the turns that follow, whatever has happened to the rota before.
+fn preview_comes_true(edit rota: Rota<Int>, count: Size) -> Bool {
+  claim result
+
+  foreseen = rota.preview(count)
+  foreseen == take_turns(edit rota, count)
+}
+
+// Skipping cycles gives everyone the turns, and leaves them the credit, that calling `next` would.
+fn skipping_is_taking_turns(rota: Rota<Int>, cycles: Count) -> Bool {
+  require cycles * rota.cycle_length() <= Size.max_items()
+  claim succeeds and result
+
+  var skipped = copy rota, stepped = copy rota
+  counts = skipped.skip_cycles(cycles)
+  picked = take_turns(edit stepped, cycles * rota.cycle_length())
+  skipped.ledger.accounts == stepped.ledger.accounts
+    and skipped.ledger.unit == stepped.ledger.unit
+    and rota.member_list().all(member => counts.get(member) == picked.count(each => each == member))
+}
+
+// Registers members 0, 1 and so on with these weights, and returns who gets the first turns.
+fn turns_from_fresh_start(weights: [Count], count: Size) -> List<Int> {
+  proved require 0 < weights.sum() <= Int.max_value()
+  spec total = weights.sum()
+  claim succeeds and result.size == count
+
+  // Everyone is less than one turn from their exact share, which is count * weight / total.
+  claim succeeds and every member, weight in weights {
+    -total < result.count_of(member) * total - count * weight < total
+  }
+
+  // A full cycle matches the weights exactly, and so does any number of them.
+  claim if succeeds and count % total == 0 {
+    every member, weight in weights { result.count_of(member) == count / total * weight }
+  }
+
+  var rota = Rota<Int>.new()
+  for member, weight in weights {
+    invariant rota.members.size == member and rota.ledger.accounts.size == member
+    invariant rota.ledger.total == weights[..member].sum()
+      and rota.ledger.room() == Int.max_value() - rota.ledger.total
+    invariant not rota.ledger.is_prepared()
+    invariant every at in 0..member {
+      rota.members.key_at(at) == at and rota.ledger.accounts[at] == Account { weight: weights[at] }
+    }
+
+    rota.add(member, weight)
+  }
+
+  spec start = rota.ledger.prepared().state()
+  prove is_fresh(start) and start.unit == total and start.rate == 1
+  proof within_one_turn(start, count)
+  proof many_turns(start, count)
+  take_turns(edit rota, count)
+}
