@@ -16,7 +16,6 @@ pub fn skip(edit accounts: [Account], total: Int, unit: Unit, count: Int) {
 
   length = round_length(accounts, total)
   rounds = count * (total / length)
-  prove rounds * length == count * total
   for round in 0..rounds {
     invariant state_of(accounts, total, unit) == start.after(round * length)
 

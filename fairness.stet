@@ -107,14 +107,12 @@ proof fn later_turn_is_not_due(first: Share, later: Share, unit: Int, rate: Int,
   claim owed(later, rate, horizon) < unit
 
   prove (unit - first.credit) * later.weight > horizon * first.weight * rate * later.weight
-  prove max(unit - later.credit, 0) * first.weight > horizon * later.weight * rate * first.weight
 }
 
 proof fn turn_keeps_total_credit(state: State) {
   require state.is_ready()
   claim total_credit(state.step().shares) == total_credit(state.shares)
 
-  one_turn(state)
   sum_scaled(state.shares, state.rate, share => share.weight, share => share.weight * state.rate)
   prove total_credit(state.shares.map(share => earned(share, state.rate)))
     == total_credit(state.shares) + state.unit
@@ -138,6 +136,8 @@ proof fn stays_on_track(start: State, turns: Int, horizon: Int) {
     many_turns(start, turns - 1)
     stays_on_track(start, turns - 1, horizon + 1)
     pick_is_available(before)
+
+    // Only an available turn is picked, so paying for it leaves its member less than a turn ahead.
     one_turn(before)
     turn_keeps_total_credit(before)
     turn_meets_demand(before, horizon)
@@ -164,8 +164,6 @@ pub proof fn cycle_comes_back(start: State) {
     start.after(total).shares[at].credit
       == (share.weight - start.coming(total).count_of(at)) * start.unit
   }
-
-  prove every share in start.after(total).shares { share.credit == 0 }
 }
 
 spec data Turns { count: Int }
@@ -187,19 +185,11 @@ proof fn reached(state: State, turns: Turns) {
   claim comes_from_fresh_start(state)
 }
 
-pub proof fn fresh_start_begins(state: State) {
-  require is_fresh(state)
-  claim comes_from_fresh_start(state)
-
-  reached(state, Turns { count: 0 })
-}
-
 pub proof fn fresh_start_goes_on(state: State) {
   require comes_from_fresh_start(state)
   claim comes_from_fresh_start(state.step())
 
   one_turn(state)
-  prove restarted(state.step()) == restarted(state)
   prove every turns: Turns {
     if turns.count >= 0 and restarted(state).after(turns.count) == state {
       comes_from_fresh_start(state.step())
@@ -217,7 +207,6 @@ pub proof fn fresh_start_repeats(state: State) {
   claim state.after(total) == state
 
   spec start = restarted(state)
-  prove total_weight(start.shares) == total
   cycle_comes_back(start)
   prove every turns: Turns {
     if turns.count >= 0 and start.after(turns.count) == state { state.after(total) == state }

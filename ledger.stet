@@ -3,9 +3,7 @@
 import ./accounts { Account, Unit, Weight, active_sum, credit_sum, deal, have_same_terms }
 import ./carry
 import ./cycles
-import ./fairness {
-  comes_from_fresh_start, fresh_start_begins, fresh_start_goes_on, fresh_start_repeats,
-}
+import ./fairness { comes_from_fresh_start, fresh_start_goes_on, fresh_start_repeats }
 import ./schedule { State, many_turns, repeats_again, state_of }
 
 pub type Ledger {
@@ -101,7 +99,6 @@ pub fn Ledger.prepared(take self) -> Ledger {
   if @accounts.all(account => account.credit == 0) {
     @unit = @total
     @phase = :fresh
-    proof fresh_start_begins(state_of(@accounts, @total, @unit))
   } else {
     unit = carry.unit_for(@total, @unit)
     carry.convert(edit @accounts, @unit, unit)
@@ -149,9 +146,6 @@ pub fn Ledger.preview(self, count: Size) -> List<Size> {
   for turn in 0..count {
     invariant state_of(ahead, start.total, start.unit) == start.state().after(turn)
     invariant have_same_terms(ahead, @accounts) and picked.size == turn
-    invariant every earlier, at in picked {
-      at < @size and at == start.state().after(earlier).whose_turn()
-    }
 
     picked.push(deal(edit ahead, start.total, start.unit))
   }
@@ -190,11 +184,6 @@ pub fn Ledger.skip_cycles(edit self, count: Int) -> List<Int> {
   prove every at in 0..before.size {
     before[at].credit - @accounts[at].credit
       == (start.coming(turns).count_of(at) - count * before[at].active_weight()) * @unit
-  }
-
-  prove every at in 0..before.size {
-    (before[at].credit - @accounts[at].credit) / @unit
-      == start.coming(turns).count_of(at) - count * before[at].active_weight()
   }
 
   List.filled_by(before.size, at => cycles.turns_had(before[at], @accounts[at], @unit, count))

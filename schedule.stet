@@ -56,37 +56,13 @@ pub spec fn winner(shares: [Share], unit: Int) -> Int {
   if takes_the_lead { shares.size - 1 } else { leader }
 }
 
-proof fn due_order_is_transitive(a: Share, b: Share, c: Share, unit: Int) {
-  require a.weight > 0 and b.weight > 0 and c.weight > 0
-  require is_due_as_soon(a, b, unit) and is_due_as_soon(b, c, unit)
-  claim is_due_as_soon(a, c, unit)
-}
-
 pub proof fn winner_is_fair(shares: [Share], unit: Int) {
   require unit > 0
   claim winner(shares, unit) < 0 or is_fair_pick(shares, unit, winner(shares, unit))
 
   if shares.last() is some(last) {
     spec earlier = shares[..shares.size - 1]
-    spec leader = winner(earlier, unit)
     winner_is_fair(earlier, unit)
-    if leader >= 0 and last.weight > 0 {
-      if outranks(last, shares[leader], unit) {
-        prove if is_available(shares[leader]) {
-          is_available(last) and is_due_as_soon(last, shares[leader], unit)
-        }
-
-        prove every other in earlier {
-          if is_available(other) { is_available(last) and is_due_as_soon(last, other, unit) }
-        } by {
-          due_order_is_transitive(last, shares[leader], other, unit)
-        }
-      } else {
-        prove if is_available(last) {
-          is_available(shares[leader]) and is_due_as_soon(shares[leader], last, unit)
-        }
-      }
-    }
   }
 }
 

@@ -207,8 +207,6 @@ pub fn Rota.skip_cycles(edit self, count: Count) -> Map<Member, Int> fails Probl
     }
 
     prove every done in 0..=at { @members.position(@members.key_at(done)) == done }
-    prove every done in 0..at { by_member.key_at(done) != @members.key_at(at) }
-    prove by_member.position(@members.key_at(at)) is none
     by_member[@members.key_at(at)] = counts[at]
   }
 
@@ -251,10 +249,4 @@ spec fn Rota.keeps_others(self, before: Rota<Member>, member: read Member) -> Bo
 proof fn filter_drops_one<T: Exact>(items: [T], at: Int, keep: fn(T) -> Bool) {
   require 0 <= at < items.size and every i, item in items { keep(item) == (i != at) }
   claim identical(items.filter(keep), items.without(at))
-
-  filter_all(items[..at], keep)
-  filter_all(items[at + 1..], keep)
-  filter_join(items[..at], [items[at]], keep)
-  filter_join(items[..at] + [items[at]], items[at + 1..], keep)
-  prove identical(items, items[..at] + [items[at]] + items[at + 1..])
 }
