@@ -56,24 +56,30 @@ test "credit survives thousands of changes that are too varied to carry exactly"
   }
 }
 
-test "a light member can't be used to move credit from one heavy member to another" {
-  var audit = Audit.new()
-  for member in 3..members { audit.rota.suspend(member) }
-  for member in [0, 2] { audit.rota.set_weight(member, 50) }
+// Tries every way to go on from every state that it reaches, with any two members active. Ranking
+// overdue and unavailable turns by time, and not by credit, would reach 2.8 turns here.
+test "no pattern of suspensions puts these four members two turns from their share" {
+  var start = Rota<Int>.new(), seen = Set<List<Int>>()
+  for member, weight in [9, 1, 9, 1] { start.add(member, weight) }
+  var unexplored: List<Rota<Int>> = [start]
+  while unexplored.pop() is some(reached) {
+    for pair in [[0, 1], [0, 2], [0, 3], [1, 2], [1, 3], [2, 3]] {
+      var rota = copy reached
+      for member in 0..4 {
+        if pair.has(member) { rota.resume(member) } else { rota.suspend(member) }
+      }
 
-  // Member 1 is paired with each heavy one in turn, until its credit has gone as far as it will.
-  for round in 0..400 {
-    (active, resting) = if round % 2 == 0 { (0, 2) } else { (2, 0) }
-    audit.rota.resume(active)
-    audit.rota.suspend(resting)
-    var ahead = copy audit, best_wait = 0, best_gain = 0.0
-    for wait in 1..=110 {
-      ahead.take_turn()
-      gain = (ahead.owed[active] - audit.owed[active]) * if active == 0 { 1.0 } else { -1.0 }
-      if gain > best_gain { (best_wait, best_gain) = (wait, gain) }
+      _ = rota.next()
+
+      // Each pair's total weight divides 90.
+      ninetieths = List.filled_by(4, member => {
+        status = rota.status(member) else panic("nobody is removed")
+        (status.credit * 90.0).round().to_int() else panic("credit is finite")
+      })
+
+      expect ninetieths.all(credit => credit.abs() < 2 * 90)
+      if seen.add(ninetieths) { unexplored.push(rota) }
     }
-
-    for _ in 0..best_wait { audit.take_turn() }
   }
 }
 
