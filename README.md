@@ -1,3 +1,80 @@
 # turns
-Hands out turns among weighted members, smoothly interleaved. SPEC.md says what it's to do, and
-NOTES.md has the rules that must always hold.
+Hands out turns among weighted members, smoothly interleaved. With weights of 5 and 2, the turns go
+`a b a a b a a`, and nobody is ever a whole turn ahead or behind. You can suspend members, change
+their weights, preview the coming turns and skip whole cycles.
+
+Add it to your project with `stet add PATH/TO/turns lib/turns`, and then:
+
+```stet
+import lib/turns { Rota }
+
+fn main() {
+  var backends = Rota<Text>.new()
+  backends.add("a", 5)
+  backends.add("b", 2)
+  Console.print(backends.preview(7).join(" "))  // a b a a b a a
+  Console.print(backends.next() else "nobody")  // a
+  backends.suspend("a")
+  Console.print(backends.next() else "nobody")  // b
+}
+```
+
+demo/main.stet is a longer program. A member can be a name, an id, or anything else that can be a
+Map's key. A Rota is an ordinary value, so tasks that share one should keep it in a shared type.
+
+| Call | What it does |
+|-|-|
+| `add(member, weight)` | Registers a member. A weight is 0 or more, and all of them together have to fit in an Int. |
+| `next()` | Gives a turn, and returns whose it is, or none if nobody is active. |
+| `preview(count)` | Returns whose the coming turns are, without taking them. It's empty if nobody is active. |
+| `suspend(member)`, `resume(member)` | Leaves a member out for a while. It keeps its credit, and earns none meanwhile. |
+| `set_weight(member, weight)` | Changes its share from the next turn on. It keeps its credit. |
+| `remove(member)` | Forgets a member. Its credit goes to the next member that's added. |
+| `skip_cycles(count)` | Takes that many cycles of turns, and returns how many each member got. |
+| `cycle_length()` | The turns in a cycle, which is the sum of the active weights. |
+| `status(member)`, `member_list()` | A member's weight, suspension and credit, and who the members are. |
+
+A call fails with a `Problem`, and changes nothing, if a member is unknown or added twice, a weight is
+negative, or the weights or the skipped turns add up to more than an Int holds.
+
+## How it picks
+A member is *active* if it has some weight and isn't suspended. Its *credit* is its exact share of
+the turns so far, less the turns that it had. Its next turn is *available* while its credit isn't
+negative, and *falls due* when its credit would reach 1. The available turn that falls due soonest
+goes next. NOTES.md has the rules for ties.
+
+With fixed weights, credit stays between -1 and 1. Changes can push it a little further, which no
+rule could prevent, and later turns make up for it. Credit is an exact fraction while a common
+denominator fits in an Int. After that, a change may round it, by less than n / 2^62 of a turn if
+there have been up to n members at once.
+
+## What it costs
+A turn looks at every member: about 40 ns for 10 members, and 4 µs for 1,000. The first turn after a
+change takes several times that.
+
+From a fresh start, `skip_cycles` is immediate, whatever the weights and the count. After a change it
+takes turns one by one until they repeat, usually for two or three cycles of the weights in lowest
+terms. That's a few milliseconds for ten members with weights in the thousands, but seconds or more
+for weights in the billions.
+
+## What's proved
+- With fixed weights from a fresh start, every member is always less than one turn from its exact
+  share, and each full cycle matches the weights exactly.
+- A suspended member is never picked, and somebody is picked whenever anybody is active.
+- If any turn is available, the one that's picked is available, and none that is falls due sooner.
+- A preview equals the turns that follow, whatever changes came before it.
+- Skipping cycles gives each member the turns, and leaves it the credit, that calling `next` would.
+- Suspending, resuming and changing a weight alter nobody's credit. Adding or removing a member leaves
+  the others' alone. The next turn starts from exactly those credits, if the denominator that they're
+  kept in, times the new cycle length, fits in an Int.
+
+laws.stet states the promises that take several calls, for members that are Ints. The rest are claims
+on the methods in turns.stet and ledger.stet. They cover calls that return.
+
+## What's only tested
+- How little is lost when credit is rounded.
+- That credit stays small through long runs of changes, and that cycles then match the weights again.
+- What `status` reports, and the credit that a new member starts with.
+- That calls don't panic. Indexes and overflow are checked at run time.
+
+tests/model.tests also compares every call with a plain model that never rounds.
