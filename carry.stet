@@ -5,16 +5,101 @@
 // an Int, credit is rounded instead.
 
 import ./accounts { Account, Unit, credit_sum, have_same_terms }
+import ./divisors {
+  cofactor_divides, divides_on, divides_product, factor_cancels, gcd_keeps_divisor,
+  gcd_of_remainder, lcm_is_least, remainder_keeps_divisor,
+}
 
-// Returns a unit that `total` divides. If one that `unit` divides fits too, it's the least of
+// Returns a unit that `total` divides. If one that counts every credit exactly fits, it's one of
 // those, and otherwise it's the finest that fits, which is at least 2^62.
-pub fn unit_for(total: Int, unit: Unit) -> Unit {
+pub fn unit_for(accounts: [Account], total: Int, unit: Unit) -> Unit {
   require total > 0
   claim result % total == 0
-  claim result % unit == 0 or result >= 1 << 62
+  claim is_exact(accounts, unit, result) or result >= 1 << 62
+  claim every other: Unit {
+    if other % total == 0 and is_exact(accounts, unit, other) { is_exact(accounts, unit, result) }
+  }
+
   claim if unit * total <= Int.max_value() { result % unit == 0 }
 
-  (unit / unit.gcd(total)).checked_mul(total) else (Int.max_value() / total * total)
+  // The old unit may have factors from earlier totals, which no credit needs any more. Looking for
+  // them takes longer, so it's left until they're in the way.
+  if common_multiple(unit, total) is some(found) {
+    proof multiple_is_exact(accounts, unit, unit, found)
+    return found
+  }
+
+  least = least_unit(accounts, unit)
+  if common_multiple(least, total) is some(found) {
+    proof multiple_is_exact(accounts, unit, least, found)
+    return found
+  }
+
+  Int.max_value() / total * total
+}
+
+// Returns the least common multiple, or none if that doesn't fit.
+fn common_multiple(a: Unit, b: Unit) -> Unit? {
+  claim if result is some(found) {
+    found % a == 0 and found % b == 0
+  } else {
+    every other: Unit { other % a != 0 or other % b != 0 }
+  }
+
+  claim if a * b <= Int.max_value() { result is not none }
+
+  prove every other: Unit {
+    if other % a == 0 and other % b == 0 { a / a.gcd(b) * b <= other }
+  } by {
+    lcm_is_least(a, b, other)
+  }
+
+  (a / a.gcd(b)).checked_mul(b)
+}
+
+// Returns the least common denominator of the credits.
+fn least_unit(accounts: [Account], unit: Unit) -> Unit {
+  claim is_exact(accounts, unit, result)
+  claim every other: Unit {
+    if is_exact(accounts, unit, other) { other % result == 0 }
+  }
+
+  var factor: Unit = unit
+  for at, account in accounts {
+    invariant unit % factor == 0 and every done in accounts[..at] { done.credit % factor == 0 }
+    invariant every other: Unit {
+      if is_exact(accounts, unit, other) { factor * other % unit == 0 }
+    }
+
+    if factor == 1 { break }
+    next = factor.gcd(Int(account.credit % factor))
+    proof gcd_of_remainder(factor, account.credit)
+    prove unit % next == 0 by { divides_on(next, factor, unit) }
+    prove every done in accounts[..at] { done.credit % next == 0 } by {
+      divides_on(next, factor, done.credit)
+    }
+
+    prove every other: Unit {
+      if is_exact(accounts, unit, other) { next * other % unit == 0 }
+    } by {
+      remainder_keeps_divisor(account.credit, factor, other, unit)
+      gcd_keeps_divisor(factor, Int(account.credit % factor), other, unit)
+    }
+
+    factor = next
+  }
+
+  prove every account in accounts { account.credit * (unit / factor) % unit == 0 } by {
+    factor_cancels(unit, factor, account.credit)
+  }
+
+  prove every other: Unit {
+    if is_exact(accounts, unit, other) { other % (unit / factor) == 0 }
+  } by {
+    cofactor_divides(unit, factor, other)
+  }
+
+  unit / factor
 }
 
 // Counts each credit in a new unit. Rounding never moves an account further from its share, and
@@ -63,5 +148,20 @@ fn write_off(edit accounts: [Account], surplus: i128) {
     part = account.credit.clamp(min(left, 0), max(left, 0))
     account.credit -= part
     left -= part
+  }
+}
+
+// Whether every credit, now counted in the unit `from`, is a whole number of parts in the unit
+// `to`.
+pub spec fn is_exact(accounts: [Account], from: Unit, to: Int) -> Bool {
+  every account in accounts { account.credit * to % from == 0 }
+}
+
+proof fn multiple_is_exact(accounts: [Account], from: Unit, to: Unit, multiple: Unit) {
+  require is_exact(accounts, from, to) and multiple % to == 0
+  claim is_exact(accounts, from, multiple)
+
+  prove every account in accounts { account.credit * multiple % from == 0 } by {
+    divides_product(from, account.credit * to, multiple / to)
   }
 }

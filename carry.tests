@@ -8,17 +8,26 @@ fn converted(credits: [i128], from: Unit, to: Unit) -> List<i128> {
   accounts.map(account => account.credit)
 }
 
+// The new unit for credits that need all of the old one.
+fn unit_after(total: Unit, unit: Unit) -> Unit { unit_for(with_credits([1, -1]), total, unit) }
+
 test "a new unit is the least common multiple, while that fits" {
-  expect unit_for(6, 4) == 12
-  expect unit_for(3, 12) == 12
-  expect unit_for(Int.max_value(), 7) == Int.max_value()
-  expect unit_for(10, Int.max_value()) == Int.max_value() - 7
+  expect unit_after(6, 4) == 12
+  expect unit_after(3, 12) == 12
+  expect unit_after(Int.max_value(), 7) == Int.max_value()
+  expect unit_after(10, Int.max_value()) == Int.max_value() - 7
 }
 
 test "a new unit is either exact or very fine" (total: Unit, unit: Unit) {
-  found = unit_for(total, unit)
+  found = unit_after(total, unit)
   expect found % total == 0
   expect found % unit == 0 or found >= 1 << 62
+}
+
+test "factors that no credit needs are dropped before anything is rounded" {
+  sixth = 1 << 60
+  expect unit_for(with_credits([3 * sixth, -2 * sixth, -sixth]), 35, 6 * sixth) == 210
+  expect converted([3 * sixth, -2 * sixth, -sixth], 6 * sixth, 210) == [105, -70, -35]
 }
 
 test "a multiple of the unit loses nothing" { expect converted([3, -1, -2], 4, 12) == [9, -3, -6] }

@@ -100,7 +100,7 @@ pub fn Ledger.prepared(take self) -> Ledger {
     @unit = @total
     @phase = :fresh
   } else {
-    unit = carry.unit_for(@total, @unit)
+    unit = carry.unit_for(@accounts, @total, @unit)
     carry.convert(edit @accounts, @unit, unit)
     @unit = unit
     @phase = :carrying

@@ -143,6 +143,18 @@ test "a light member isn't starved by weights that change on every turn" {
   expect light_turns == 100
 }
 
+test "a third of a turn stays exact through totals that have no common multiple in an Int" {
+  var rota = rota_of([1, 1, 1])
+  expect spell(edit rota, 1) == "a"
+  rota.suspend("c")
+  for weight in [1_000_003, 1_000_033, 1_000_037, 1_000_039, 1_000_081] {
+    rota.set_weight("a", weight)
+    rota.set_weight("b", weight)
+    _ = spell(edit rota, 2)
+    expect rota.ledger.accounts[2].credit * 3 == rota.ledger.unit
+  }
+}
+
 // NOTES.md gives this case as the reason why the limit of one turn is only for fixed weights.
 test "suspensions can leave a member over a turn behind, and it's paid back" {
   var rota = rota_of([1, 1, 1, 1])
