@@ -20,7 +20,7 @@ pub fn unit_for(accounts: [Account], total: Int, unit: Unit) -> Unit {
     if other % total == 0 and is_exact(accounts, unit, other) { is_exact(accounts, unit, result) }
   }
 
-  claim if unit * total <= Int.max_value() { result % unit == 0 }
+  claim if unit * total <= Int.max_value() { is_exact(accounts, unit, result) }
 
   // The old unit may have factors from earlier totals, which no credit needs any more. Looking for
   // them takes longer, so it's left until they're in the way.
@@ -105,29 +105,60 @@ fn least_unit(accounts: [Account], unit: Unit) -> Unit {
 // Counts each credit in a new unit. Rounding never moves an account further from its share, and
 // leaves the credits adding up to 0.
 pub fn convert(edit accounts: [Account], from: Unit, to: Unit) {
+  proved require credit_sum(accounts) == 0
   claim have_same_terms(accounts, old accounts)
   claim credit_sum(accounts) == 0
 
-  // Nothing is lost if the old unit divides the new one.
-  claim if to % from == 0 and credit_sum(old accounts) == 0 {
-    every at, account in accounts { account.credit == (old accounts)[at].credit * (to / from) }
+  // Nothing is lost if the new unit can count every credit.
+  claim if is_exact(old accounts, from, to) {
+    every at, account in accounts { account.credit * from == (old accounts)[at].credit * to }
+  }
+
+  // Otherwise a credit moves toward 0, by less than one part for each account.
+  claim every at, account in accounts {
+    is_rounding_of(account.credit * from, (old accounts)[at].credit * to, accounts.size * from)
   }
 
   var surplus: i128 = 0
   for at, edit account in accounts {
-    invariant if to % from == 0 {
-      surplus == credit_sum((old accounts)[..at]) * (to / from) and every done in 0..at {
-        accounts[done].credit == (old accounts)[done].credit * (to / from)
+    invariant surplus == credit_sum(accounts[..at])
+    invariant every done in 0..at {
+      is_rounding_of(accounts[done].credit * from, (old accounts)[done].credit * to, from)
+    }
+
+    invariant -at * (from - 1)
+      <= surplus * from - credit_sum((old accounts)[..at]) * to
+      <= at * (from - 1)
+    invariant if is_exact(old accounts, from, to) {
+      surplus * from == credit_sum((old accounts)[..at]) * to and every done in 0..at {
+        accounts[done].credit * from == (old accounts)[done].credit * to
       }
     }
 
     account.credit =
       account.credit.mul_div(to, from, :down) else panic("credit is under 2^64 turns")
-    prove if to % from == 0 { account.credit == (old accounts)[at].credit * (to / from) }
+    prove is_rounding_of(account.credit * from, (old accounts)[at].credit * to, from)
+    prove if is_exact(old accounts, from, to) {
+      account.credit * from == (old accounts)[at].credit * to
+    }
+
     surplus += account.credit
   }
 
+  prove accounts.size == 0 or -accounts.size < surplus < accounts.size
+  spec truncated = copy accounts
   write_off(edit accounts, surplus)
+  prove every at, account in accounts {
+    is_rounding_of(account.credit * from, (old accounts)[at].credit * to, accounts.size * from)
+  } by {
+    losses_add_up(
+      account.credit,
+      truncated[at].credit,
+      (old accounts)[at].credit * to,
+      from,
+      accounts.size,
+    )
+  }
 }
 
 // Takes `surplus` out of the credits, starting with the first account. A positive surplus comes
@@ -137,18 +168,37 @@ fn write_off(edit accounts: [Account], surplus: i128) {
   claim have_same_terms(accounts, old accounts)
   claim if surplus == credit_sum(old accounts) { credit_sum(accounts) == 0 }
   claim if surplus == 0 { accounts == old accounts }
+  claim every at, account in accounts {
+    is_rounding_of(account.credit, (old accounts)[at].credit, max(surplus, -surplus) + 1)
+  }
 
   var left = surplus
   for at, edit account in accounts {
     invariant credit_sum(accounts) - left == credit_sum(old accounts) - surplus
+    invariant min(surplus, 0) <= left <= max(surplus, 0)
     invariant every done in accounts[..at] {
       (left >= 0 or done.credit >= 0) and (left <= 0 or done.credit <= 0)
+    }
+
+    invariant every done in 0..at {
+      is_rounding_of(accounts[done].credit, (old accounts)[done].credit, max(surplus, -surplus) + 1)
     }
 
     part = account.credit.clamp(min(left, 0), max(left, 0))
     account.credit -= part
     left -= part
   }
+}
+
+// Whether `rounded` is between `exact` and 0, and is less than `limit` from `exact`.
+pub spec fn is_rounding_of(rounded: Int, exact: Int, limit: Int) -> Bool {
+  min(exact, 0) <= rounded <= max(exact, 0) and -limit < exact - rounded < limit
+}
+
+proof fn losses_add_up(written_off: Int, truncated: Int, exact: Int, from: Int, count: Int) {
+  require from > 0 and is_rounding_of(truncated * from, exact, from)
+  require is_rounding_of(written_off, truncated, count)
+  claim is_rounding_of(written_off * from, exact, count * from)
 }
 
 // Whether every credit, now counted in the unit `from`, is a whole number of parts in the unit

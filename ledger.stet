@@ -1,7 +1,7 @@
 // Everyone's weight and credit, by position.
 
 import ./accounts { Account, Unit, Weight, active_sum, credit_sum, deal, have_same_terms }
-import ./carry
+import ./carry { is_exact, is_rounding_of }
 import ./cycles
 import ./fairness { comes_from_fresh_start, fresh_start_goes_on, fresh_start_repeats }
 import ./schedule { State, many_turns, repeats_again, state_of }
@@ -86,12 +86,30 @@ pub fn Ledger.prepared(take self) -> Ledger {
   claim result.size == old @size and result.total == old @total
   claim have_same_terms(result.accounts, old @accounts)
   claim result.total == 0 or (result.phase != :changed and result.state().is_ready())
+  claim if (old self).is_prepared() { result == old self }
 
-  // Credit is carried exactly, as long as the old unit times the new total fits in an Int.
-  claim if old @unit * old @total <= Int.max_value() {
-    every at, account in result.accounts {
-      account.credit * old @unit == (old @accounts)[at].credit * result.unit
+  // Credit is carried exactly, as long as it has a common denominator with the weights' shares that
+  // fits in an Int.
+  spec is_unchanged = every at, account in result.accounts {
+    account.credit * old @unit == (old @accounts)[at].credit * result.unit
+  }
+
+  claim every unit: Unit {
+    if old @total > 0 and unit % old @total == 0 and is_exact(old @accounts, old @unit, unit) {
+      is_unchanged
     }
+  }
+
+  claim if old @unit * old @total <= Int.max_value() { is_unchanged }
+
+  // Otherwise each credit moves toward 0, by less than 1 / 2^62 of a turn for each account.
+  claim is_unchanged or result.unit >= 1 << 62
+  claim every at, account in result.accounts {
+    is_rounding_of(
+      account.credit * old @unit,
+      (old @accounts)[at].credit * result.unit,
+      result.accounts.size * old @unit,
+    )
   }
 
   if @phase != :changed or @total == 0 { return self }
