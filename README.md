@@ -49,8 +49,12 @@ denominator fits in an Int. After that, a change may round it, by less than n / 
 there have been up to n members at once.
 
 ## What it costs
-A turn looks at every member: about 40 ns for 10 members, and 4 µs for 1,000. The first turn after a
-change takes several times that.
+A turn looks at every present member: about 40 ns for 10 members, and 4 µs for 1,000.
+
+The first turn after a change may have to count the credits in a new denominator, which takes several
+times as long, and up to 0.5 µs more if it rounds. That also goes through the credit of members that
+were removed and haven't been replaced, at about 10 ns each. It isn't needed when the denominator
+already suits the new cycle length, as it soon does if the same few lengths keep coming back.
 
 From a fresh start, `skip_cycles` is immediate, whatever the weights and the count. After a change it
 takes turns one by one until they repeat, usually for two or three cycles of the weights in lowest

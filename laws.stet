@@ -86,7 +86,7 @@ fn turns_from_fresh_start(weights: [Count], count: Size) -> List<Int> {
 
   var rota = Rota<Int>.new()
   for member, weight in weights {
-    invariant rota.members.size == member and rota.ledger.accounts.size == member
+    invariant rota.members.size == member and rota.ledger.vacated.size == 0
     invariant rota.ledger.total == weights[..member].sum()
       and rota.ledger.room() == Int.max_value() - rota.ledger.total
     invariant not rota.ledger.is_prepared()

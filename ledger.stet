@@ -1,16 +1,19 @@
 // Everyone's weight and credit, by position.
 
+import cost
 import ./accounts { Account, Unit, Weight, active_sum, credit_sum, deal, have_same_terms }
 import ./carry { is_exact, is_rounding_of }
 import ./cycles
 import ./fairness { comes_from_fresh_start, fresh_start_goes_on, fresh_start_repeats }
-import ./schedule { State, many_turns, repeats_again, state_of }
+import ./schedule { State, many_turns, repeats_again, shares_of, state_of, total_weight }
 
 pub type Ledger {
-  // The first `size` of these are in use. The rest have no weight, and hold the credit of members
-  // that were removed.
+  // The members' accounts.
   pub readonly accounts: List<Account> = [],
-  pub readonly size: Size = 0,
+
+  // The accounts of members that were removed and haven't been replaced, with the latest last. Only
+  // their credit matters. They're kept apart so that a turn doesn't have to look at them.
+  pub readonly vacated: List<Account> = [],
 
   // The sum of the active weights.
   pub readonly total: Weight = 0,
@@ -22,10 +25,9 @@ pub type Ledger {
   pub readonly unit: Unit = 1,
   phase: Phase = :changed,
 }
-  claim @size <= @accounts.size and every at in @size..@accounts.size { @accounts[at].weight == 0 }
   claim @total == active_sum(@accounts)
   claim @full_total == @accounts.sum(account => account.weight)
-  claim credit_sum(@accounts) == 0
+  claim credit_sum(@accounts) + credit_sum(@vacated) == 0
   claim @phase == :changed or (@total > 0 and @unit % @total == 0)
   claim if @phase == :fresh { comes_from_fresh_start(state_of(@accounts, @total, @unit)) }
 
@@ -42,20 +44,20 @@ pub fn Ledger.room(self) -> Weight { Int.max_value() - @full_total }
 
 pub fn Ledger.add(edit self, weight: Weight) {
   require weight <= @room()
-  claim @size == old @size + 1 and @unit == old @unit
-  claim @accounts[..old @size] == (old @accounts)[..old @size]
-  claim @accounts[old @size].weight == weight and not @accounts[old @size].is_suspended
+  claim @unit == old @unit
+  claim @accounts
+    == old @accounts + [Account { weight, credit: (old @vacated).last()?.credit else 0 }]
 
-  if @size == @accounts.size { @accounts.push(Account { weight: 0 }) }
-  @size += 1
+  @accounts.push(Account { weight, credit: @vacated.pop()?.credit else 0 })
+  @total += weight
+  @full_total += weight
   @phase = :changed
-  @change(@size - 1, weight, is_suspended: false)
 }
 
 // Gives an account new terms, and leaves its credit alone.
 pub fn Ledger.change(edit self, at: Size, weight: Weight, is_suspended: Bool) {
-  require at < @size and weight - @accounts[at].weight <= @room()
-  claim @size == old @size and @unit == old @unit
+  require at < @accounts.size and weight - @accounts[at].weight <= @room()
+  claim @unit == old @unit
   claim @accounts
     == (old @accounts).with_item_at(at, Account { ..(old @accounts)[at], weight, is_suspended })
 
@@ -70,32 +72,32 @@ pub fn Ledger.change(edit self, at: Size, weight: Weight, is_suspended: Bool) {
 // Sets an account aside for the next `add`, credit and all. Cancelling its credit against the
 // others' would let members that come and go take turns from those that stay.
 pub fn Ledger.remove(edit self, at: Size) {
-  require at < @size
-  claim @size == old @size - 1 and @unit == old @unit
-  claim @accounts[..@size] == (old @accounts)[..old @size].without(at)
+  require at < @accounts.size
+  claim @unit == old @unit and @accounts == (old @accounts).without(at)
 
-  @change(at, 0, is_suspended: false)
-  vacated = @accounts.remove(at)
-  @accounts.insert(@size - 1, vacated)
-  @size -= 1
+  account = @accounts.remove(at)
+  @total -= account.active_weight()
+  @full_total -= account.weight
+  @vacated.push(account)
   @phase = :changed
 }
 
 // Returns the same credits, in a unit that suits the present weights.
 pub fn Ledger.prepared(take self) -> Ledger {
-  claim result.size == old @size and result.total == old @total
+  claim result.total == old @total and result.vacated.size == old @vacated.size
   claim have_same_terms(result.accounts, old @accounts)
   claim result.total == 0 or (result.phase != :changed and result.state().is_ready())
   claim if (old self).is_prepared() { result == old self }
 
-  // Credit is carried exactly, as long as it has a common denominator with the weights' shares that
-  // fits in an Int.
-  spec is_unchanged = every at, account in result.accounts {
-    account.credit * old @unit == (old @accounts)[at].credit * result.unit
+  // Credit is carried exactly, as long as some multiple of the total that fits in an Int is a
+  // common denominator.
+  spec before = (old self).all_accounts()
+  spec is_unchanged = every at, account in result.all_accounts() {
+    account.credit * old @unit == before[at].credit * result.unit
   }
 
   claim every unit: Unit {
-    if old @total > 0 and unit % old @total == 0 and is_exact(old @accounts, old @unit, unit) {
+    if old @total > 0 and unit % old @total == 0 and is_exact(before, old @unit, unit) {
       is_unchanged
     }
   }
@@ -104,35 +106,49 @@ pub fn Ledger.prepared(take self) -> Ledger {
 
   // Otherwise each credit moves toward 0, by less than 1 / 2^62 of a turn for each account.
   claim is_unchanged or result.unit >= 1 << 62
-  claim every at, account in result.accounts {
+  claim every at, account in result.all_accounts() {
     is_rounding_of(
       account.credit * old @unit,
-      (old @accounts)[at].credit * result.unit,
-      result.accounts.size * old @unit,
+      before[at].credit * result.unit,
+      before.size * old @unit,
     )
   }
 
   if @phase != :changed or @total == 0 { return self }
 
-  if @accounts.all(account => account.credit == 0) {
+  if have_no_credit(@accounts) and have_no_credit(@vacated) {
     @unit = @total
     @phase = :fresh
-  } else {
-    unit = carry.unit_for(@accounts, @total, @unit)
-    carry.convert(edit @accounts, @unit, unit)
-    @unit = unit
-    @phase = :carrying
+    return self
   }
 
+  if @unit % @total != 0 {
+    // They're converted together, since it's together that their credits add up to 0.
+    member_count = @accounts.size
+    @accounts.extend(@vacated)
+    unit = carry.unit_for(@accounts, @total, @unit)
+    carry.convert(edit @accounts, @unit, unit)
+    spec converted = copy @accounts
+    @vacated = @accounts.split_off(member_count)
+    prove @accounts + @vacated == converted
+    prove have_same_terms(@accounts, old @accounts)
+    prove active_sum(@accounts) == @total
+    @unit = unit
+  }
+
+  @phase = :carrying
+  prove total_weight(shares_of(@accounts)) == @total
   self
 }
+
+fn have_no_credit(accounts: [Account]) -> Bool { accounts.all(account => account.credit == 0) }
 
 // Gives one turn, and returns the position of the account that got it.
 pub fn Ledger.next(edit self) -> Size? {
   spec start = (old self).prepared().state()
-  claim @size == old @size and @total == old @total and have_same_terms(@accounts, old @accounts)
+  claim @total == old @total and have_same_terms(@accounts, old @accounts)
   claim if result is some(at) {
-    at < @size
+    at < @accounts.size
       and @accounts[at].active_weight() > 0
       and at == start.whose_turn()
       and @state() == start.step()
@@ -142,6 +158,9 @@ pub fn Ledger.next(edit self) -> Size? {
   }
 
   claim (result is none) == @accounts.all(account => account.active_weight() == 0)
+
+  // Unless something has changed, the work depends only on how many members there are now.
+  claim if (old self).is_prepared() { cost.steps() <= 2 * @accounts.size + 2 }
 
   if @total == 0 { return none }
   if @phase == :changed { self = @prepared() }
@@ -155,17 +174,25 @@ pub fn Ledger.next(edit self) -> Size? {
 // Returns the positions that the coming turns will go to, by taking those turns on a copy.
 pub fn Ledger.preview(self, count: Size) -> List<Size> {
   claim result.size == if @total == 0 { 0 } else { count }
-  claim every at in result { at < @size }
+  claim every at in result { at < @accounts.size }
   claim every turn, at in result { at == @prepared().state().after(turn).whose_turn() }
 
   if @total == 0 { return [] }
-  start = @prepared()
-  var ahead = copy start.accounts, picked = List<Size>()
+  if @phase == :changed { @prepared().deal_on_copy(count) } else { @deal_on_copy(count) }
+}
+
+fn Ledger.deal_on_copy(self, count: Size) -> List<Size> {
+  proved require @phase != :changed
+  claim result.size == count
+  claim every at in result { at < @accounts.size }
+  claim every turn, at in result { at == @state().after(turn).whose_turn() }
+
+  var ahead = copy @accounts, picked = List<Size>()
   for turn in 0..count {
-    invariant state_of(ahead, start.total, start.unit) == start.state().after(turn)
+    invariant state_of(ahead, @total, @unit) == @state().after(turn)
     invariant have_same_terms(ahead, @accounts) and picked.size == turn
 
-    picked.push(deal(edit ahead, start.total, start.unit))
+    picked.push(deal(edit ahead, @total, @unit))
   }
 
   picked
@@ -176,7 +203,7 @@ pub fn Ledger.skip_cycles(edit self, count: Int) -> List<Int> {
   require count >= 0 and @total.checked_mul(count) is not none
   spec start = (old self).prepared().state()
   spec turns = count * old @total
-  claim @size == old @size and @total == old @total and have_same_terms(@accounts, old @accounts)
+  claim @total == old @total and have_same_terms(@accounts, old @accounts)
   claim if turns == 0 {
     self == old self
   } else {
@@ -206,6 +233,8 @@ pub fn Ledger.skip_cycles(edit self, count: Int) -> List<Int> {
 
   List.filled_by(before.size, at => cycles.turns_had(before[at], @accounts[at], @unit, count))
 }
+
+pub spec fn Ledger.all_accounts(self) -> [Account] { @accounts + @vacated }
 
 pub spec fn Ledger.state(self) -> State { state_of(@accounts, @total, @unit) }
 

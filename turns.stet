@@ -46,7 +46,7 @@ pub data Status {
 
 // A member can be any value that a Map can have as a key, such as a name or an id.
 pub type Rota<Member: Key + Copy + Owned> { members: Set<Member>, ledger: Ledger }
-  claim @members.size == @ledger.size
+  claim @members.size == @ledger.accounts.size
 
 pub fn Rota.new() -> Rota<Member> { Rota { members: Set(), ledger: Ledger.new() } }
 
