@@ -85,6 +85,8 @@ pub spec fn have_same_terms(a: [Account], b: [Account]) -> Bool {
   }
 }
 
+pub spec fn credits_of(accounts: [Account]) -> [Int] { accounts.map(account => account.credit) }
+
 pub spec fn credit_sum(accounts: [Account]) -> Int { accounts.sum(account => account.credit) }
 
 pub spec fn active_sum(accounts: [Account]) -> Int {

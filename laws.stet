@@ -68,6 +68,20 @@ fn skipping_is_taking_turns(rota: Rota<Int>, cycles: Count) -> Bool {
     and rota.member_list().all(member => counts.get(member) == picked.count(each => each == member))
 }
 
+// A member can't clear its debt by leaving and coming straight back, under any name.
+fn newcomer_takes_over(edit rota: Rota<Int>, leaver: Int, newcomer: Int, weight: Int) {
+  claim if succeeds {
+    (old rota).account(leaver) is some(was)
+      and rota.account(newcomer) is some(now)
+      and now.credit == was.credit
+      and rota.ledger.unit == old rota.ledger.unit
+      and rota.left_behind() == (old rota).left_behind()
+  }
+
+  rota.remove(leaver)
+  rota.add(newcomer, weight)
+}
+
 // Registers members 0, 1 and so on with these weights, and returns who gets the first turns.
 fn turns_from_fresh_start(weights: [Count], count: Size) -> List<Int> {
   proved require 0 < weights.sum() <= Int.max_value()

@@ -45,8 +45,12 @@ pub fn Ledger.room(self) -> Weight { Int.max_value() - @full_total }
 pub fn Ledger.add(edit self, weight: Weight) {
   require weight <= @room()
   claim @unit == old @unit
-  claim @accounts
-    == old @accounts + [Account { weight, credit: (old @vacated).last()?.credit else 0 }]
+  claim if (old @vacated).last() is some(latest) {
+    @accounts == old @accounts + [Account { weight, credit: latest.credit }]
+      and @vacated == (old @vacated)[..old @vacated.size - 1]
+  } else {
+    @accounts == old @accounts + [Account { weight, credit: 0 }] and @vacated.is_empty()
+  }
 
   @accounts.push(Account { weight, credit: @vacated.pop()?.credit else 0 })
   @total += weight
@@ -57,7 +61,7 @@ pub fn Ledger.add(edit self, weight: Weight) {
 // Gives an account new terms, and leaves its credit alone.
 pub fn Ledger.change(edit self, at: Size, weight: Weight, is_suspended: Bool) {
   require at < @accounts.size and weight - @accounts[at].weight <= @room()
-  claim @unit == old @unit
+  claim @unit == old @unit and @vacated == old @vacated
   claim @accounts
     == (old @accounts).with_item_at(at, Account { ..(old @accounts)[at], weight, is_suspended })
 
@@ -74,6 +78,7 @@ pub fn Ledger.change(edit self, at: Size, weight: Weight, is_suspended: Bool) {
 pub fn Ledger.remove(edit self, at: Size) {
   require at < @accounts.size
   claim @unit == old @unit and @accounts == (old @accounts).without(at)
+  claim @vacated == old @vacated + [(old @accounts)[at]]
 
   account = @accounts.remove(at)
   @total -= account.active_weight()
@@ -152,6 +157,7 @@ pub fn Ledger.next(edit self) -> Size? {
       and @accounts[at].active_weight() > 0
       and at == start.whose_turn()
       and @state() == start.step()
+      and @vacated == (old self).prepared().vacated
       and @phase != :changed
   } else {
     self == old self
@@ -207,7 +213,9 @@ pub fn Ledger.skip_cycles(edit self, count: Int) -> List<Int> {
   claim if turns == 0 {
     self == old self
   } else {
-    @state() == start.after(turns) and @phase != :changed
+    @state() == start.after(turns)
+      and @vacated == (old self).prepared().vacated
+      and @phase != :changed
   }
 
   claim result.size == @accounts.size

@@ -8,7 +8,7 @@ pub module
 
 part laws
 
-import ./accounts { Account, have_same_terms }
+import ./accounts { Account, credits_of, have_same_terms }
 import ./fairness { is_fresh, within_one_turn }
 import ./ledger { Ledger }
 import ./schedule { is_fair_pick, many_turns, one_turn }
@@ -55,11 +55,21 @@ pub fn Rota.new() -> Rota<Member> { Rota { members: Set(), ledger: Ledger.new() 
 pub fn Rota.add(edit self, take member: Member, weight: Int) fails Problem {
   claim fails == ((old @members).has(old member) or not (0 <= weight <= (old @ledger).room()))
   claim if fails { identical(self, old self) }
+  claim @keeps_others(old self, old member)
   claim if succeeds {
-    @account(old member) is some(added) and added.weight == weight and not added.is_suspended
+    identical(@members.keys(), (old @members).keys() + [old member])
   }
 
-  claim @keeps_others(old self, old member)
+  // It takes the credit of the last member that was removed and hasn't been replaced, if there is
+  // one. Nobody takes that credit again.
+  spec left = (old self).left_behind()
+  claim if succeeds {
+    @account(old member) is some(added)
+      and added.weight == weight
+      and not added.is_suspended
+      and added.credit == (left.last() else 0)
+      and @left_behind() == left[..max(left.size - 1, 0)]
+  }
 
   if @members.has(member) { fail :duplicate_member }
   if weight < 0 { fail :negative_weight }
@@ -72,7 +82,14 @@ pub fn Rota.add(edit self, take member: Member, weight: Int) fails Problem {
 // added.
 pub fn Rota.remove(edit self, member: read Member) fails Problem {
   claim fails == not (old @members).has(member)
+  claim if (old self).account(member) is some(was) {
+    @left_behind() == (old self).left_behind() + [was.credit]
+  } else {
+    identical(self, old self)
+  }
+
   claim @account(member) is none
+  claim identical(@members.keys(), (old @members).keys().filter(other => other != member))
   claim @keeps_others(old self, member)
 
   at = @position_of(member)
@@ -98,7 +115,7 @@ pub fn Rota.set_weight(edit self, member: read Member, weight: Int) fails Proble
     fails and identical(self, old self)
   }
 
-  claim @keeps_others(old self, member)
+  claim @changes_only_terms(old self, member)
 
   at = @position_of(member)
   account = @ledger.accounts[at]
@@ -115,7 +132,7 @@ pub fn Rota.suspend(edit self, member: read Member) fails Problem {
     fails and identical(self, old self)
   }
 
-  claim @keeps_others(old self, member)
+  claim @changes_only_terms(old self, member)
 
   at = @position_of(member)
   @ledger.change(at, @ledger.accounts[at].weight, is_suspended: true)
@@ -129,7 +146,7 @@ pub fn Rota.resume(edit self, member: read Member) fails Problem {
     fails and identical(self, old self)
   }
 
-  claim @keeps_others(old self, member)
+  claim @changes_only_terms(old self, member)
 
   at = @position_of(member)
   @ledger.change(at, @ledger.accounts[at].weight, is_suspended: false)
@@ -155,6 +172,9 @@ pub fn Rota.next(edit self) -> Member? {
   claim if result is some(member) {
     @members.position(member) == start.whose_turn() and @ledger.state() == start.step()
   }
+
+  // Removed members' credit stays as it is, unless a change has to round it.
+  claim @ledger.vacated == (old @ledger).prepared().vacated
 
   // Nobody's weight changes, and nobody's suspension ends.
   claim identical(@members, old @members)
@@ -184,7 +204,7 @@ pub fn Rota.skip_cycles(edit self, count: Count) -> Map<Member, Int> fails Probl
   claim if fails or skipped == 0 {
     identical(self, old self)
   } else {
-    @ledger.state() == start.after(skipped)
+    @ledger.state() == start.after(skipped) and @ledger.vacated == (old @ledger).prepared().vacated
   }
 
   claim if succeeds {
@@ -221,6 +241,15 @@ pub fn Rota.member_list(self) -> List<Member> { @members.keys() }
 
 // It's none if there's no such member.
 pub fn Rota.status(self, member: read Member) -> Status? {
+  claim if @account(member) is some(account) {
+    result is some(status)
+      and status.weight == account.weight
+      and status.is_suspended == account.is_suspended
+      and identical(status.credit, F64(account.credit) / F64(@ledger.unit))
+  } else {
+    result is none
+  }
+
   account = @ledger.accounts[try @members.position(member)]
   credit = F64(account.credit) / F64(@ledger.unit)
   Status { weight: account.weight, is_suspended: account.is_suspended, credit }
@@ -245,6 +274,16 @@ spec fn Rota.keeps_others(self, before: Rota<Member>, member: read Member) -> Bo
   @ledger.unit == before.ledger.unit
     and every other: Member { other == member or @account(other) == before.account(other) }
 }
+
+// The same, and nobody has come or gone.
+spec fn Rota.changes_only_terms(self, before: Rota<Member>, member: read Member) -> Bool {
+  @keeps_others(before, member)
+    and identical(@members, before.members)
+    and @left_behind() == before.left_behind()
+}
+
+// The credits of the members that were removed and haven't been replaced, with the latest last.
+spec fn Rota.left_behind(self) -> [Int] { credits_of(@ledger.vacated) }
 
 proof fn filter_drops_one<T: Exact>(items: [T], at: Int, keep: fn(T) -> Bool) {
   require 0 <= at < items.size and every i, item in items { keep(item) == (i != at) }

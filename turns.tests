@@ -177,6 +177,17 @@ test "removing a member leaves the others as they were, and its credit to a newc
   expect credits(rota) == [-0.5, 0.5, 0.5, -0.5, 0.0]
 }
 
+test "newcomers take over from the last member removed first, however the denominator has changed" {
+  var rota = rota_of([2, 1, 1])
+  expect spell(edit rota, 1) == "a"
+  rota.remove("a")
+  rota.remove("b")
+  rota.set_weight("c", 7)
+  expect spell(edit rota, 1) == "c"
+  for member in ["d", "e", "f"] { rota.add(member, 1) }
+  expect credits(rota) == [0.25, 0.25, -0.5, 0.0]
+}
+
 test "members that come and go don't cost the others their share" {
   var rota = rota_of([1, 1]), letters = ""
   for _ in 0..1000 {
