@@ -151,6 +151,39 @@ pub proof fn within_one_turn(start: State, turns: Int) {
   stays_on_track(start, turns, 0)
 }
 
+// Whether `had` is less than one from an exact share of some turns, and equals it after whole
+// cycles.
+pub spec fn is_close_to_share(had: Int, turns: Int, weight: Int, total: Int) -> Bool {
+  total > 0
+    and -total < had * total - turns * weight < total
+    and if turns % total == 0 { had == turns / total * weight }
+}
+
+proof fn small_credit_is_close(had: Int, turns: Int, weight: Int, total: Int, rate: Int) {
+  require total > 0 and rate > 0
+  require -(rate * total) < turns * weight * rate - had * (rate * total) < rate * total
+  claim is_close_to_share(had, turns, weight, total)
+}
+
+// The same, in turns that were had and not in credit.
+pub proof fn turns_match_shares(start: State, turns: Int) {
+  require is_fresh(start) and turns >= 0
+
+  spec total = total_weight(start.shares)
+  claim every at, share in start.shares {
+    is_close_to_share(start.coming(turns).count_of(at), turns, share.weight, total)
+  }
+
+  within_one_turn(start, turns)
+  many_turns(start, turns)
+  prove every at, share in start.shares {
+    is_close_to_share(start.coming(turns).count_of(at), turns, share.weight, total)
+  } by {
+    prove -start.unit < start.after(turns).shares[at].credit < start.unit
+    small_credit_is_close(start.coming(turns).count_of(at), turns, share.weight, total, start.rate)
+  }
+}
+
 // After a cycle each credit is a whole number of turns, and it's less than one, so it's 0.
 pub proof fn cycle_comes_back(start: State) {
   require is_fresh(start)

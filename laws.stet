@@ -82,6 +82,78 @@ fn newcomer_takes_over(edit rota: Rota<Int>, leaver: Int, newcomer: Int, weight:
   rota.add(newcomer, weight)
 }
 
+type Change = add(Int, Int) | remove(Int) | set_weight(Int, Int) | suspend(Int) | resume(Int)
+
+// Makes a new rota, and tries these changes on it. Any of them may be refused.
+fn rota_after(changes: [Change]) -> Rota<Int> {
+  claim result.is_fresh()
+
+  var rota = Rota<Int>.new()
+  for change in changes {
+    invariant rota.is_fresh()
+
+    {
+      match change {
+        :add(member, weight) => rota.add(member, weight)
+        :remove(member) => rota.remove(member)
+        :set_weight(member, weight) => rota.set_weight(member, weight)
+        :suspend(member) => rota.suspend(member)
+        :resume(member) => rota.resume(member)
+      }
+    } catch _ {}
+  }
+
+  rota
+}
+
+// Returns a rota as any changes left it before its first turn, and who then gets the first turns.
+fn turns_after_changes(changes: [Change], count: Size) -> (Rota<Int>, List<Int>) {
+  spec total = result.0.cycle_length()
+  claim result.1.size == if total > 0 { count } else { 0 }
+
+  // Everyone is less than one turn from their exact share, which is count * weight / total, or 0
+  // for one that's suspended. Each full cycle matches the weights exactly.
+  claim every member: Int {
+    if total > 0 and result.0.account(member) is some(account) {
+      -total < result.1.count_of(member) * total - count * account.active_weight() < total
+        and if count % total == 0 {
+          result.1.count_of(member) == count / total * account.active_weight()
+        }
+    }
+  }
+
+  rota = rota_after(changes)
+  var running = copy rota
+  (rota, take_first_turns(edit running, count))
+}
+
+fn take_first_turns(edit rota: Rota<Int>, count: Size) -> List<Int> {
+  proved require rota.is_fresh()
+  spec total = (old rota).cycle_length()
+  claim result.size == if total > 0 { count } else { 0 }
+  claim every at, account in old rota.ledger.accounts {
+    total == 0
+      or is_close_to_share(
+        result.count_of((old rota.members).key_at(at)),
+        count,
+        account.active_weight(),
+        total,
+      )
+  }
+
+  spec start = rota.ledger.prepared().state()
+  prove if total > 0 {
+    every at, account in rota.ledger.accounts {
+      is_close_to_share(start.coming(count).count_of(at), count, account.active_weight(), total)
+    }
+  } by {
+    prove is_fresh(start) and start.unit == start.rate * total
+    turns_match_shares(start, count)
+  }
+
+  take_turns(edit rota, count)
+}
+
 // Registers members 0, 1 and so on with these weights, and returns who gets the first turns.
 fn turns_from_fresh_start(weights: [Count], count: Size) -> List<Int> {
   proved require 0 < weights.sum() <= Int.max_value()

@@ -9,7 +9,7 @@ pub module
 part laws
 
 import ./accounts { Account, credits_of, have_same_terms }
-import ./fairness { is_fresh, within_one_turn }
+import ./fairness { is_close_to_share, is_fresh, turns_match_shares, within_one_turn }
 import ./ledger { Ledger }
 import ./schedule { is_fair_pick, many_turns, one_turn }
 
@@ -47,8 +47,16 @@ pub data Status {
 // A member can be any value that a Map can have as a key, such as a name or an id.
 pub type Rota<Member: Key + Copy + Owned> { members: Set<Member>, ledger: Ledger }
   claim @members.size == @ledger.accounts.size
+  // A start stays fresh until a turn is taken.
+  claim every pub method except [next, skip_cycles] {
+    if (old self).is_fresh() { @is_fresh() }
+  }
 
-pub fn Rota.new() -> Rota<Member> { Rota { members: Set(), ledger: Ledger.new() } }
+pub fn Rota.new() -> Rota<Member> {
+  claim result.is_fresh() and result.members.size == 0 and result.left_behind().size == 0
+
+  Rota { members: Set(), ledger: Ledger.new() }
+}
 
 // Registers a member. It starts with no credit, unless it takes the place of one that was removed.
 // One whose weight is 0 gets no turns.
@@ -160,6 +168,8 @@ pub fn Rota.next(edit self) -> Member? {
     if (old self).is_active(member) { result is not none }
   }
 
+  claim if result is none { identical(self, old self) }
+
   // The turn goes to the available member whose turn falls due soonest.
   spec start = (old @ledger).prepared().state()
   claim if result is some(member) {
@@ -267,6 +277,12 @@ spec fn Rota.account(self, member: read Member) -> Account? {
 
 spec fn Rota.is_active(self, member: read Member) -> Bool {
   @account(member) is some(account) and account.weight > 0 and not account.is_suspended
+}
+
+// Whether nobody has any credit, or has left any behind.
+spec fn Rota.is_fresh(self) -> Bool {
+  (every account in @ledger.accounts { account.credit == 0 })
+    and every account in @ledger.vacated { account.credit == 0 }
 }
 
 // Whether everyone but `member` has the weight, suspension and credit that they had before.

@@ -70,6 +70,17 @@ fn credits(rota: Rota<Text>) -> List<F64> {
   rota.member_list().filter_map(member => rota.status(member)?.credit)
 }
 
+test "changes before the first turn leave the start fresh" {
+  var rota = rota_of([9, 4, 7, 3])
+  rota.remove("c")
+  rota.suspend("a")
+  rota.suspend("d")
+  rota.set_weight("a", 5)
+  rota.set_weight("b", 2)
+  rota.resume("a")
+  expect spell(edit rota, 14) == "abaabaaabaabaa"
+}
+
 test "a suspended member gets no turns, and comes back with the credit that it left with" {
   var rota = rota_of([2, 1, 1])
   expect spell(edit rota, 1) == "a"
