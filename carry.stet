@@ -4,11 +4,12 @@
 // fractions would grow without limit as totals come and go, so once a common unit no longer fits in
 // an Int, credit is rounded instead.
 
-import ./accounts { Account, Unit, credit_sum, have_same_terms }
+import ./accounts { Account, Unit, credit_sum, credits_of, have_same_terms }
 import ./divisors {
   cofactor_divides, divides_on, divides_product, factor_cancels, gcd_keeps_divisor,
   gcd_of_remainder, lcm_is_least, remainder_keeps_divisor,
 }
+import ./drift { is_bounded, rounding_keeps_bound }
 
 // Returns a unit that `total` divides. If one that counts every credit exactly fits, it's one of
 // those, and otherwise it's the finest that fits, which is at least 2^62.
@@ -108,6 +109,9 @@ pub fn convert(edit accounts: [Account], from: Unit, to: Unit) {
   proved require credit_sum(accounts) == 0
   claim have_same_terms(accounts, old accounts)
   claim credit_sum(accounts) == 0
+  claim if is_bounded(credits_of(old accounts), from) { is_bounded(credits_of(accounts), to) } by {
+    rounding_keeps_bound(credits_of(old accounts), from, credits_of(accounts), to)
+  }
 
   // Nothing is lost if the new unit can count every credit.
   claim if is_exact(old accounts, from, to) {

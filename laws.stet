@@ -68,6 +68,21 @@ fn skipping_is_taking_turns(rota: Rota<Int>, cycles: Count) -> Bool {
     and rota.member_list().all(member => counts.get(member) == picked.count(each => each == member))
 }
 
+// Whatever changes have been made, nobody's credit is beyond 3/2 * (n - 1) turns either way, if
+// there have been up to n members at once.
+pub proof fn credit_never_drifts(rota: Rota<Int>, member: Int) {
+  spec half_turns = 3 * (rota.most_members() - 1)
+  claim if rota.account(member) is some(account) {
+    -half_turns * rota.ledger.unit <= 2 * account.credit <= half_turns * rota.ledger.unit
+  }
+
+  spec credits = credits_of(rota.ledger.accounts) + rota.left_behind()
+  drift.each_is_limited(credits, rota.ledger.unit)
+  prove if rota.members.position(member) is some(at) {
+    credits[at] == rota.ledger.accounts[at].credit
+  }
+}
+
 // A member can't clear its debt by leaving and coming straight back, under any name.
 fn newcomer_takes_over(edit rota: Rota<Int>, leaver: Int, newcomer: Int, weight: Int) {
   claim if succeeds {

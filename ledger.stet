@@ -1,9 +1,12 @@
 // Everyone's weight and credit, by position.
 
 import cost
-import ./accounts { Account, Unit, Weight, active_sum, credit_sum, deal, have_same_terms }
+import ./accounts {
+  Account, Unit, Weight, active_sum, credit_sum, credits_of, deal, have_same_terms,
+}
 import ./carry { is_exact, is_rounding_of }
 import ./cycles
+import ./drift { adding_keeps_bound, all_credits, is_bounded, removing_keeps_bound }
 import ./fairness { comes_from_fresh_start, fresh_start_goes_on, fresh_start_repeats }
 import ./schedule { State, many_turns, repeats_again, shares_of, state_of, total_weight }
 
@@ -28,6 +31,7 @@ pub type Ledger {
   claim @total == active_sum(@accounts)
   claim @full_total == @accounts.sum(account => account.weight)
   claim credit_sum(@accounts) + credit_sum(@vacated) == 0
+  claim is_bounded(credits_of(@accounts) + credits_of(@vacated), @unit)
   claim @phase == :changed or (@total > 0 and @unit % @total == 0)
   claim if @phase == :fresh { comes_from_fresh_start(state_of(@accounts, @total, @unit)) }
 
@@ -37,7 +41,10 @@ pub type Ledger {
 // - carrying: Somebody did.
 type Phase = changed | fresh | carrying
 
-pub fn Ledger.new() -> Ledger { Ledger {} }
+pub fn Ledger.new() -> Ledger {
+  proof drift.no_credit_is_bounded([], 1)
+  Ledger {}
+}
 
 // How much more weight would fit.
 pub fn Ledger.room(self) -> Weight { Int.max_value() - @full_total }
@@ -56,6 +63,13 @@ pub fn Ledger.add(edit self, weight: Weight) {
   @total += weight
   @full_total += weight
   @phase = :changed
+  proof adding_keeps_bound(
+    credits_of(old @accounts),
+    credits_of(old @vacated),
+    credits_of(@accounts),
+    credits_of(@vacated),
+    @unit,
+  )
 }
 
 // Gives an account new terms, and leaves its credit alone.
@@ -68,6 +82,7 @@ pub fn Ledger.change(edit self, at: Size, weight: Weight, is_suspended: Bool) {
   before = @accounts[at]
   after = Account { weight, is_suspended, credit: before.credit }
   @accounts[at] = after
+  prove credits_of(@accounts) == credits_of(old @accounts)
   @total += after.active_weight() - before.active_weight()
   @full_total += after.weight - before.weight
   if after.active_weight() != before.active_weight() { @phase = :changed }
@@ -85,6 +100,14 @@ pub fn Ledger.remove(edit self, at: Size) {
   @full_total -= account.weight
   @vacated.push(account)
   @phase = :changed
+  proof removing_keeps_bound(
+    credits_of(old @accounts),
+    credits_of(old @vacated),
+    at,
+    credits_of(@accounts),
+    credits_of(@vacated),
+    @unit,
+  )
 }
 
 // Returns the same credits, in a unit that suits the present weights.
@@ -124,6 +147,7 @@ pub fn Ledger.prepared(take self) -> Ledger {
   if have_no_credit(@accounts) and have_no_credit(@vacated) {
     @unit = @total
     @phase = :fresh
+    proof drift.no_credit_is_bounded(credits_of(@accounts) + credits_of(@vacated), @unit)
     return self
   }
 
@@ -131,11 +155,13 @@ pub fn Ledger.prepared(take self) -> Ledger {
     // They're converted together, since it's together that their credits add up to 0.
     member_count = @accounts.size
     @accounts.extend(@vacated)
+    prove credits_of(@accounts) == credits_of(old @accounts) + credits_of(old @vacated)
     unit = carry.unit_for(@accounts, @total, @unit)
     carry.convert(edit @accounts, @unit, unit)
     spec converted = copy @accounts
     @vacated = @accounts.split_off(member_count)
     prove @accounts + @vacated == converted
+    prove credits_of(@accounts) + credits_of(@vacated) == credits_of(converted)
     prove have_same_terms(@accounts, old @accounts)
     prove active_sum(@accounts) == @total
     @unit = unit
@@ -174,7 +200,10 @@ pub fn Ledger.next(edit self) -> Size? {
     fresh_start_goes_on(@state())
   }
 
-  deal(edit @accounts, @total, @unit)
+  proof bound_lasts(self, 1)
+  picked = deal(edit @accounts, @total, @unit)
+  prove all_credits(@state(), credits_of(@vacated)) == credits_of(@accounts) + credits_of(@vacated)
+  picked
 }
 
 // Returns the positions that the coming turns will go to, by taking those turns on a copy.
@@ -231,7 +260,9 @@ pub fn Ledger.skip_cycles(edit self, count: Int) -> List<Int> {
     repeats_again(start, @total, count)
   }
 
+  proof bound_lasts(self, turns)
   if @phase != :fresh { cycles.skip(edit @accounts, @total, @unit, count) }
+  prove all_credits(@state(), credits_of(@vacated)) == credits_of(@accounts) + credits_of(@vacated)
   proof many_turns(start, turns)
   prove turns * start.rate == count * @unit
   prove every at in 0..before.size {
@@ -247,3 +278,14 @@ pub spec fn Ledger.all_accounts(self) -> [Account] { @accounts + @vacated }
 pub spec fn Ledger.state(self) -> State { state_of(@accounts, @total, @unit) }
 
 pub spec fn Ledger.is_prepared(self) -> Bool { @phase != :changed }
+
+proof fn bound_lasts(ledger: Ledger, turns: Int) {
+  require ledger.is_prepared() and turns >= 0
+
+  spec left = credits_of(ledger.vacated)
+  claim is_bounded(all_credits(ledger.state().after(turns), left), ledger.unit)
+
+  prove all_credits(ledger.state(), left) == credits_of(ledger.accounts) + left
+  prove total_weight(shares_of(ledger.accounts)) == ledger.total
+  drift.turns_keep_bound(ledger.state(), left, turns)
+}

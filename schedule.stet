@@ -66,6 +66,19 @@ pub proof fn winner_is_fair(shares: [Share], unit: Int) {
   }
 }
 
+// No active member has a whole turn more credit than the one that goes next.
+pub proof fn winner_is_nearly_first(shares: [Share], unit: Int) {
+  require unit > 0
+  claim every share in shares {
+    if share.weight > 0 {
+      best = shares[winner(shares, unit)].credit
+      share.credit <= best or (best >= 0 and share.credit < unit)
+    }
+  }
+
+  if shares.size > 0 { winner_is_nearly_first(shares[..shares.size - 1], unit) }
+}
+
 pub spec fn total_weight(shares: [Share]) -> Int { shares.sum(share => share.weight) }
 pub spec fn total_credit(shares: [Share]) -> Int { shares.sum(share => share.credit) }
 

@@ -9,6 +9,7 @@ pub module
 part laws
 
 import ./accounts { Account, credits_of, have_same_terms }
+import ./drift
 import ./fairness { is_close_to_share, is_fresh, turns_match_shares, within_one_turn }
 import ./ledger { Ledger }
 import ./schedule { is_fair_pick, many_turns, one_turn }
@@ -47,6 +48,9 @@ pub data Status {
 // A member can be any value that a Map can have as a key, such as a name or an id.
 pub type Rota<Member: Key + Copy + Owned> { members: Set<Member>, ledger: Ledger }
   claim @members.size == @ledger.accounts.size
+  claim every pub method {
+    @most_members() == max((old self).most_members(), @members.size)
+  }
   // A start stays fresh until a turn is taken.
   claim every pub method except [next, skip_cycles] {
     if (old self).is_fresh() { @is_fresh() }
@@ -278,6 +282,9 @@ spec fn Rota.account(self, member: read Member) -> Account? {
 spec fn Rota.is_active(self, member: read Member) -> Bool {
   @account(member) is some(account) and account.weight > 0 and not account.is_suspended
 }
+
+// The most members that there have been at once.
+spec fn Rota.most_members(self) -> Int { @members.size + @ledger.vacated.size }
 
 // Whether nobody has any credit, or has left any behind.
 spec fn Rota.is_fresh(self) -> Bool {
