@@ -3,7 +3,9 @@
 // Credit is a member's exact share of the turns so far, less the turns that it had. It's counted in
 // whole parts, of which `unit` make one turn.
 
-import ./schedule { is_fair_pick, outranks, share_of, shares_of, state_of, winner, winner_is_fair }
+import ./schedule {
+  have_room, is_fair_pick, outranks, share_of, shares_of, state_of, winner, winner_is_fair,
+}
 
 pub type Weight = Int where it >= 0
 pub type Unit = Int where it >= 1
@@ -60,17 +62,21 @@ fn pick(accounts: [Account], unit: Unit) -> Size? {
 // active weights.
 pub fn deal(edit accounts: [Account], total: Int, unit: Unit) -> Size {
   require total > 0 and unit % total == 0
+  proved require total == active_sum(accounts) and have_room(shares_of(accounts))
   claim result < accounts.size and result == state_of(old accounts, total, unit).whose_turn()
   claim state_of(accounts, total, unit) == state_of(old accounts, total, unit).step()
   claim have_same_terms(accounts, old accounts)
-  claim if total == active_sum(old accounts) { credit_sum(accounts) == credit_sum(old accounts) }
+  claim credit_sum(accounts) == credit_sum(old accounts)
 
   picked = pick(accounts, unit) else panic("a total above 0 means that an account is active")
   parts_per_weight = unit / total
   for at, edit account in accounts {
     invariant credit_sum(accounts)
       == credit_sum(old accounts) + active_sum((old accounts)[..at]) * parts_per_weight
+    invariant every done in 0..at { accounts[done].credit >= (old accounts)[done].credit }
 
+    prove account.active_weight() * parts_per_weight <= unit
+    prove shares_of(old accounts)[at].credit == account.credit
     account.credit += i128(account.active_weight()) * parts_per_weight
   }
 

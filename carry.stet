@@ -9,7 +9,7 @@ import ./divisors {
   cofactor_divides, divides_on, divides_product, factor_cancels, gcd_keeps_divisor,
   gcd_of_remainder, lcm_is_least, remainder_keeps_divisor,
 }
-import ./drift { is_bounded, rounding_keeps_bound }
+import ./drift { each_is_small, is_bounded, max_accounts, rounding_keeps_bound, sums_are_limited }
 
 // Returns a unit that `total` divides. If one that counts every credit exactly fits, it's one of
 // those, and otherwise it's the finest that fits, which is at least 2^62.
@@ -107,9 +107,10 @@ fn least_unit(accounts: [Account], unit: Unit) -> Unit {
 // leaves the credits adding up to 0.
 pub fn convert(edit accounts: [Account], from: Unit, to: Unit) {
   proved require credit_sum(accounts) == 0
+  proved require is_bounded(credits_of(accounts), from) and accounts.size <= max_accounts
   claim have_same_terms(accounts, old accounts)
   claim credit_sum(accounts) == 0
-  claim if is_bounded(credits_of(old accounts), from) { is_bounded(credits_of(accounts), to) } by {
+  claim is_bounded(credits_of(accounts), to) by {
     rounding_keeps_bound(credits_of(old accounts), from, credits_of(accounts), to)
   }
 
@@ -139,13 +140,20 @@ pub fn convert(edit accounts: [Account], from: Unit, to: Unit) {
       }
     }
 
-    account.credit =
-      account.credit.mul_div(to, from, :down) else panic("credit is under 2^64 turns")
+    proof each_is_small(credits_of(old accounts), from)
+    prove credits_of(old accounts)[at] == account.credit
+    account.credit = rescaled(account.credit, from, to)
     prove is_rounding_of(account.credit * from, (old accounts)[at].credit * to, from)
     prove if is_exact(old accounts, from, to) {
       account.credit * from == (old accounts)[at].credit * to
     }
 
+    proof sums_are_limited(credits_of(old accounts), from, at + 1)
+    spec exact = credit_sum((old accounts)[..at + 1])
+    prove exact == credits_of(old accounts)[..at + 1].sum()
+    prove -(1 << 126) * from <= exact * to <= (1 << 126) * from
+    prove -(at + 1) * from <= (surplus + account.credit) * from - exact * to <= (at + 1) * from
+    prove -(1 << 126) - (at + 1) <= surplus + account.credit <= (1 << 126) + at + 1
     surplus += account.credit
   }
 
@@ -163,6 +171,19 @@ pub fn convert(edit accounts: [Account], from: Unit, to: Unit) {
       accounts.size,
     )
   }
+}
+
+// Returns credit * to / from, rounded toward 0.
+fn rescaled(credit: i128, from: Unit, to: Unit) -> i128 {
+  proved require -(1 << 33) * from <= credit <= (1 << 33) * from
+  claim is_rounding_of(result * from, credit * to, from)
+  claim if credit * to % from == 0 { result * from == credit * to }
+
+  if -from < credit < from { return credit * to / from }
+
+  // That product may not fit, so the whole turns are scaled apart from the rest.
+  prove -(1 << 33) <= credit / from <= 1 << 33
+  credit / from * to + credit % from * to / from
 }
 
 // Takes `surplus` out of the credits, starting with the first account. A positive surplus comes

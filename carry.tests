@@ -32,6 +32,12 @@ test "factors that no credit needs are dropped before anything is rounded" {
 
 test "a multiple of the unit loses nothing" { expect converted([3, -1, -2], 4, 12) == [9, -3, -6] }
 
+test "credit of many turns is converted, though it times the new unit is beyond an i128" {
+  from = Int.max_value()
+  owed = i128(from) * 1000 + 3
+  expect converted([owed, -owed], from, from - 1) == [owed - 1001, 1001 - owed]
+}
+
 test "what rounding leaves over is written off" {
   expect converted([5, 5, 0, -10], 10, 3) == [1, 1, 0, -2]
   expect converted([-5, -5, 0, 10], 10, 3) == [-1, -1, 0, 2]

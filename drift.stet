@@ -5,7 +5,10 @@
 // any active member. So if the group were near its limit, it would be over the limit either with
 // that outsider added or with an active member left out.
 
-import ./schedule { State, many_turns, one_turn, winner_is_nearly_first }
+import ./schedule { State, Turns, have_room, many_turns, one_turn, winner_is_nearly_first }
+
+// A Set of members holds fewer than this.
+pub const max_accounts = 1 << 32
 
 // Some of the accounts, by position.
 spec data Group { includes: List<Bool> }
@@ -112,6 +115,24 @@ pub proof fn each_is_limited(credits: [Int], unit: Int) {
     run_is_limited(credits, unit, at, at + 1)
     prove credits[at..at + 1].sum() == credits[at]
   }
+}
+
+// So credit can be counted in any unit, and added up in order, without overflowing an i128.
+pub proof fn sums_are_limited(credits: [Int], unit: Int, count: Int) {
+  require is_bounded(credits, unit) and 0 <= count <= credits.size <= max_accounts
+  claim -(1 << 63) * unit <= credits[..count].sum() <= (1 << 63) * unit
+
+  run_is_limited(credits, unit, 0, count)
+  prove 4 * count * (credits.size - count) <= credits.size * credits.size <= 1 << 64
+  prove half_turns(count, credits.size) <= 1 << 64
+}
+
+pub proof fn each_is_small(credits: [Int], unit: Int) {
+  require is_bounded(credits, unit) and credits.size <= max_accounts
+  claim every credit in credits { -(1 << 33) * unit <= credit <= (1 << 33) * unit }
+
+  each_is_limited(credits, unit)
+  prove 3 * (credits.size - 1) * unit <= (1 << 34) * unit
 }
 
 pub proof fn no_credit_is_bounded(credits: [Int], unit: Int) {
@@ -426,5 +447,19 @@ pub proof fn turns_keep_bound(state: State, left: [Int], turns: Int) {
     turns_keep_bound(state, left, turns - 1)
     many_turns(state, turns - 1)
     turn_keeps_bound(state.after(turns - 1), left)
+  }
+}
+
+pub proof fn bound_leaves_room(state: State, left: [Int]) {
+  require state.is_ready() and is_bounded(all_credits(state, left), state.unit)
+  require state.shares.size + left.size <= max_accounts and state.unit <= Int.max_value()
+  claim state.always_has_room()
+
+  prove every turns: Turns { have_room(state.after(turns.count).shares) } by {
+    spec later = state.after(max(turns.count, 0))
+    many_turns(state, max(turns.count, 0))
+    turns_keep_bound(state, left, max(turns.count, 0))
+    each_is_small(all_credits(later, left), state.unit)
+    prove every at, share in later.shares { all_credits(later, left)[at] == share.credit }
   }
 }

@@ -4,7 +4,7 @@
 // since for every n, at most n turns fall due within the next n. None of this is compiled.
 
 import ./schedule {
-  Share, State, earned, is_available, is_due_as_soon, many_turns, one_turn, total_credit,
+  Share, State, Turns, earned, is_available, is_due_as_soon, many_turns, one_turn, total_credit,
   total_weight, turns_add_up,
 }
 
@@ -198,8 +198,6 @@ pub proof fn cycle_comes_back(start: State) {
       == (share.weight - start.coming(total).count_of(at)) * start.unit
   }
 }
-
-spec data Turns { count: Int }
 
 // The same members and weights, with no credit.
 spec fn restarted(state: State) -> State {

@@ -6,9 +6,11 @@ import ./accounts {
 }
 import ./carry { is_exact, is_rounding_of }
 import ./cycles
-import ./drift { adding_keeps_bound, all_credits, is_bounded, removing_keeps_bound }
+import ./drift { adding_keeps_bound, all_credits, is_bounded, max_accounts, removing_keeps_bound }
 import ./fairness { comes_from_fresh_start, fresh_start_goes_on, fresh_start_repeats }
-import ./schedule { State, many_turns, repeats_again, shares_of, state_of, total_weight }
+import ./schedule {
+  State, have_room, many_turns, repeats_again, room_lasts, shares_of, state_of, total_weight,
+}
 
 pub type Ledger {
   // The members' accounts.
@@ -28,6 +30,7 @@ pub type Ledger {
   pub readonly unit: Unit = 1,
   phase: Phase = :changed,
 }
+  claim @accounts.size + @vacated.size <= max_accounts
   claim @total == active_sum(@accounts)
   claim @full_total == @accounts.sum(account => account.weight)
   claim credit_sum(@accounts) + credit_sum(@vacated) == 0
@@ -51,6 +54,7 @@ pub fn Ledger.room(self) -> Weight { Int.max_value() - @full_total }
 
 pub fn Ledger.add(edit self, weight: Weight) {
   require weight <= @room()
+  proved require @accounts.size < max_accounts
   claim @unit == old @unit
   claim if (old @vacated).last() is some(latest) {
     @accounts == old @accounts + [Account { weight, credit: latest.credit }]
@@ -227,6 +231,7 @@ fn Ledger.deal_on_copy(self, count: Size) -> List<Size> {
     invariant state_of(ahead, @total, @unit) == @state().after(turn)
     invariant have_same_terms(ahead, @accounts) and picked.size == turn
 
+    proof bound_lasts(self, turn)
     picked.push(deal(edit ahead, @total, @unit))
   }
 
@@ -270,6 +275,13 @@ pub fn Ledger.skip_cycles(edit self, count: Int) -> List<Int> {
       == (start.coming(turns).count_of(at) - count * before[at].active_weight()) * @unit
   }
 
+  prove every at in 0..before.size {
+    start.shares[at].credit == before[at].credit
+      and @state().shares[at].credit == @accounts[at].credit
+      and (before[at].credit - @accounts[at].credit) / @unit
+        == start.coming(turns).count_of(at) - count * before[at].active_weight()
+  }
+
   List.filled_by(before.size, at => cycles.turns_had(before[at], @accounts[at], @unit, count))
 }
 
@@ -284,8 +296,13 @@ proof fn bound_lasts(ledger: Ledger, turns: Int) {
 
   spec left = credits_of(ledger.vacated)
   claim is_bounded(all_credits(ledger.state().after(turns), left), ledger.unit)
+  claim ledger.state().always_has_room() and have_room(ledger.state().shares)
+  claim have_room(ledger.state().after(turns).shares)
 
   prove all_credits(ledger.state(), left) == credits_of(ledger.accounts) + left
   prove total_weight(shares_of(ledger.accounts)) == ledger.total
   drift.turns_keep_bound(ledger.state(), left, turns)
+  drift.bound_leaves_room(ledger.state(), left)
+  room_lasts(ledger.state(), 0)
+  room_lasts(ledger.state(), turns)
 }

@@ -110,6 +110,36 @@ pub spec fn State.after(self, turns: Int) -> State {
   if turns <= 0 { self } else { @after(turns - 1).step() }
 }
 
+// Whether every credit is so far from the ends of an i128 that a turn can't overflow it.
+pub spec fn have_room(shares: [Share]) -> Bool {
+  every share in shares { -(1 << 120) < share.credit < 1 << 120 }
+}
+
+pub spec data Turns { count: Int }
+
+// The same, after any number of turns.
+pub spec fn State.always_has_room(self) -> Bool {
+  opaque
+
+  every turns: Turns { have_room(@after(turns.count).shares) }
+}
+
+pub proof fn room_lasts(state: State, turns: Int) {
+  require state.always_has_room() and turns >= 0
+  claim have_room(state.after(turns).shares) and state.after(turns).always_has_room()
+
+  room_after(state, Turns { count: turns })
+  prove every more: Turns { have_room(state.after(turns).after(more.count).shares) } by {
+    turns_add_up(state, turns, max(more.count, 0))
+    room_after(state, Turns { count: turns + max(more.count, 0) })
+  }
+}
+
+proof fn room_after(state: State, turns: Turns) {
+  require state.always_has_room()
+  claim have_room(state.after(turns.count).shares)
+}
+
 // Whose the coming turns are.
 pub spec fn State.coming(self, turns: Int) -> [Int] {
   claim result.size == max(turns, 0)

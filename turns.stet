@@ -6,6 +6,9 @@
 
 pub module
 
+// A panic here would take down the caller's server.
+must not panic
+
 part laws
 
 import ./accounts { Account, credits_of, have_same_terms }
