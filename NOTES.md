@@ -5,7 +5,12 @@
   whatever the rule for picking. Take four equal members, and suspend each one as soon as it has had
   a turn: after three turns the last is owed 1/4 + 1/3 + 1/2 of a turn. So the promise is kept as the
   spec's last paragraph puts it, for fixed weights from a fresh start. Through changes, credit is
-  remembered and paid back, and it doesn't grow with time.
+  remembered, and it doesn't grow with time.
+- **Should a removed member's debt be written off?** It isn't, so those that it's owed to aren't paid
+  until a newcomer takes it over. Add eight members of weight 1, and six times take a turn and remove
+  the member that got it. The two that stay are each owed 1.218 turns for good, since they already
+  get every turn between them. Only cancelling their credit could clear that, and then members that
+  come and go would starve those that stay. A suspension has the same effect while it lasts.
 - **Who goes when nobody's turn is available?** That happens when suspended members hold all the
   credit. The work still has to go somewhere, so it goes to the active member who is least ahead.
 

@@ -43,10 +43,18 @@ the turns so far, less the turns that it had. Its next turn is *available* while
 negative, and *falls due* when its credit would reach 1. The available turn that falls due soonest
 goes next. NOTES.md has the rules for ties.
 
-With fixed weights, credit stays between -1 and 1. Changes can push it a little further, which no
-rule could prevent, and later turns make up for it. Credit is an exact fraction while a common
-denominator fits in an Int. After that, a change may round it, by less than n / 2^62 of a turn if
-there have been up to n members at once.
+With fixed weights from a fresh start, credit stays between -1 and 1. A start is fresh whatever was
+added, removed, suspended, resumed or reweighted before the first turn.
+
+Later changes can push credit further, which no rule could prevent, but never past 1.5 * (n - 1) turns
+either way, if there have been up to n members at once. Later turns even it out, but only among the
+active members. While a member that's removed, suspended or without weight holds a debt, the active
+ones stay owed that much between them, for as long as it's away. Cycles still come to match the
+weights. NOTES.md has an example.
+
+Credit is an exact fraction while it has a common denominator that's a multiple of the cycle length
+and fits in an Int. Otherwise the first turn after a change rounds each credit toward 0, by less than
+n / 2^62 of a turn.
 
 ## What it costs
 A turn looks at every present member: about 40 ns for 10 members, and 4 µs for 1,000.

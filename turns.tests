@@ -167,7 +167,7 @@ test "a third of a turn stays exact through totals that have no common multiple 
 }
 
 // NOTES.md gives this case as the reason why the limit of one turn is only for fixed weights.
-test "suspensions can leave a member over a turn behind, and it's paid back" {
+test "suspensions can leave a member over a turn behind, and it goes first" {
   var rota = rota_of([1, 1, 1, 1])
   for _ in 0..3 { rota.suspend(rota.next() else panic("somebody is active")) }
   expect credits(rota)[3] == 13.0 / 12.0
@@ -186,6 +186,22 @@ test "removing a member leaves the others as they were, and its credit to a newc
   rota.add("e", 1)
   rota.add("f", 1)
   expect credits(rota) == [-0.5, 0.5, 0.5, -0.5, 0.0]
+}
+
+// NOTES.md gives this case. The two that stay already get every turn, so there are none to give
+// them.
+test "credit isn't paid back while removed members hold the debt, but is once they're replaced" {
+  var rota = Rota<Int>.new()
+  for member in 0..8 { rota.add(member, 1) }
+  for _ in 0..6 { rota.remove(rota.next() else panic("somebody is active")) }
+  owed = rota.status(6)?.credit
+  expect owed == 341.0 / 280.0
+  expect rota.skip_cycles(500_000).values() == [500_000, 500_000]
+  expect rota.status(6)?.credit == owed and rota.status(7)?.credit == owed
+
+  for member in 8..14 { rota.add(member, 1) }
+  expect rota.skip_cycles(1).values().first_items(2) == [2, 2]
+  expect rota.status(6)?.credit == 61.0 / 280.0
 }
 
 test "newcomers take over from the last member removed first, however the denominator has changed" {

@@ -98,3 +98,52 @@ test "after any changes, cycles soon match the weights again" (changes: List<[We
     expect cycle.count(each => each == member) == audit.active_weight(member)
   }
 }
+
+type Change = reweigh(Weight) | suspend | resume | remove
+type Member = Int where 0 <= it < members
+
+// Takes a turn after each change. A member that was removed is added again by its next change.
+fn rota_after(changes: [(Member, Change)]) -> Rota<Int> {
+  var rota = Audit.new().rota
+  for (member, change) in changes {
+    if rota.status(member) is none { rota.add(member, 1) }
+    match change {
+      :reweigh(weight) => rota.set_weight(member, weight)
+      :suspend => rota.suspend(member)
+      :resume => rota.resume(member)
+      :remove => rota.remove(member)
+    }
+
+    _ = rota.next()
+  }
+
+  rota
+}
+
+// A skip of many cycles would take as long as their turns if this weren't so.
+test "cycles settle even if absent members hold credit or debt" (changes: List<(Member, Change)>) {
+  var rota = rota_after(changes)
+  _ = rota.skip_cycles(2 * members)
+  before = copy rota
+  for member, turns in rota.skip_cycles(1) {
+    status = rota.status(member) else panic("it was reported on")
+    expect turns == if status.is_suspended { 0 } else { status.weight }
+    expect status == before.status(member)
+  }
+}
+
+test "once everyone is back, all credit comes within one turn" (changes: List<(Member, Change)>) {
+  var rota = rota_after(changes)
+  for member in 0..members {
+    if rota.status(member) is none { rota.add(member, 1) } else { rota.resume(member) }
+  }
+
+  _ = rota.skip_cycles(2 * members)
+  for _ in 0..rota.cycle_length() {
+    _ = rota.next()
+    for member in 0..members {
+      status = rota.status(member) else panic("everyone is back")
+      expect status.credit.abs() < 1.0
+    }
+  }
+}
