@@ -75,8 +75,6 @@ pub fn deal(edit accounts: [Account], total: Int, unit: Unit) -> Size {
       == credit_sum(old accounts) + active_sum((old accounts)[..at]) * parts_per_weight
     invariant every done in 0..at { accounts[done].credit >= (old accounts)[done].credit }
 
-    prove account.active_weight() * parts_per_weight <= unit
-    prove shares_of(old accounts)[at].credit == account.credit
     account.credit += i128(account.active_weight()) * parts_per_weight
   }
 

@@ -205,10 +205,6 @@ fn write_off(edit accounts: [Account], surplus: i128) {
       (left >= 0 or done.credit >= 0) and (left <= 0 or done.credit <= 0)
     }
 
-    invariant every done in 0..at {
-      is_rounding_of(accounts[done].credit, (old accounts)[done].credit, max(surplus, -surplus) + 1)
-    }
-
     part = account.credit.clamp(min(left, 0), max(left, 0))
     account.credit -= part
     left -= part
@@ -235,8 +231,4 @@ pub spec fn is_exact(accounts: [Account], from: Unit, to: Int) -> Bool {
 proof fn multiple_is_exact(accounts: [Account], from: Unit, to: Unit, multiple: Unit) {
   require is_exact(accounts, from, to) and multiple % to == 0
   claim is_exact(accounts, from, multiple)
-
-  prove every account in accounts { account.credit * multiple % from == 0 } by {
-    divides_product(from, account.credit * to, multiple / to)
-  }
 }

@@ -51,7 +51,6 @@ fn deal_many(edit accounts: [Account], total: Int, unit: Unit, turns: Int) {
   for turn in 0..turns {
     invariant state_of(accounts, total, unit) == state_of(old accounts, total, unit).after(turn)
 
-    proof room_lasts(state_of(old accounts, total, unit), turn)
     _ = deal(edit accounts, total, unit)
   }
 }

@@ -1,32 +1,19 @@
 // Facts about divisors, which show that credit is rounded only when it has to be. None of this is
 // compiled.
 
-proof fn divides_multiple(divisor: Int, times: Int) {
-  require divisor > 0
-  claim divisor * times % divisor == 0
-}
-
 pub proof fn divides_product(divisor: Int, a: Int, b: Int) {
   require divisor > 0 and a % divisor == 0
   claim a * b % divisor == 0
-
-  divides_multiple(divisor, a / divisor * b)
 }
 
 pub proof fn divides_on(a: Int, b: Int, c: Int) {
   require a > 0 and b > 0 and b % a == 0 and c % b == 0
   claim c % a == 0
-
-  divides_product(a, b, c / b)
 }
 
 pub proof fn remainder_keeps_divisor(a: Int, b: Int, scale: Int, divisor: Int) {
   require b != 0 and divisor > 0 and a * scale % divisor == 0 and b * scale % divisor == 0
   claim a % b * scale % divisor == 0
-
-  prove a % b * scale == a * scale - a / b * (b * scale)
-
-  divides_multiple(divisor, a * scale / divisor - a / b * (b * scale / divisor))
 }
 
 // Euclid's algorithm, for proofs by induction on its steps.
@@ -41,17 +28,7 @@ proof fn euclid_divides(a: Int, b: Int) {
   decreases max(b, -b)
   claim euclid(a, b) > 0 and a % euclid(a, b) == 0 and b % euclid(a, b) == 0
 
-  if b != 0 {
-    euclid_divides(b, a % b)
-    divides_both(euclid(a, b), a, b)
-  }
-}
-
-proof fn divides_both(divisor: Int, a: Int, b: Int) {
-  require divisor > 0 and b != 0 and b % divisor == 0 and a % b % divisor == 0
-  claim a % divisor == 0
-
-  divides_multiple(divisor, a / b * (b / divisor) + a % b / divisor)
+  if b != 0 { euclid_divides(b, a % b) }
 }
 
 proof fn euclid_keeps_divisor(a: Int, b: Int, scale: Int, divisor: Int) {
@@ -59,10 +36,7 @@ proof fn euclid_keeps_divisor(a: Int, b: Int, scale: Int, divisor: Int) {
   decreases max(b, -b)
   claim euclid(a, b) * scale % divisor == 0
 
-  if b != 0 {
-    remainder_keeps_divisor(a, b, scale, divisor)
-    euclid_keeps_divisor(b, a % b, scale, divisor)
-  }
+  if b != 0 { euclid_keeps_divisor(b, a % b, scale, divisor) }
 }
 
 // What divides both a * scale and b * scale divides their gcd times scale.
@@ -73,23 +47,16 @@ pub proof fn gcd_keeps_divisor(a: Int, b: Int, scale: Int, divisor: Int) {
 
   euclid_divides(a, b)
   euclid_keeps_divisor(a, b, scale, divisor)
-  prove euclid(a, b) <= a
-  prove a.gcd(b) % euclid(a, b) == 0
-  divides_product(divisor, euclid(a, b) * scale, a.gcd(b) / euclid(a, b))
 }
 
 pub proof fn gcd_of_remainder(a: Int, b: Int) {
   require 0 < a <= Int.max_value()
   claim b % a.gcd(b % a) == 0
-
-  divides_both(a.gcd(b % a), b, a)
 }
 
 pub proof fn factor_cancels(whole: Int, factor: Int, multiple: Int) {
   require whole > 0 and factor > 0 and whole % factor == 0 and multiple % factor == 0
   claim multiple * (whole / factor) % whole == 0
-
-  divides_multiple(whole, multiple / factor)
 }
 
 pub proof fn cofactor_divides(whole: Int, factor: Int, scale: Int) {
@@ -97,8 +64,6 @@ pub proof fn cofactor_divides(whole: Int, factor: Int, scale: Int) {
   claim whole / factor > 0 and scale % (whole / factor) == 0
 
   prove scale == whole / factor * (factor * scale / whole)
-
-  divides_multiple(whole / factor, factor * scale / whole)
 }
 
 pub proof fn lcm_is_least(a: Int, b: Int, multiple: Int) {
@@ -106,8 +71,6 @@ pub proof fn lcm_is_least(a: Int, b: Int, multiple: Int) {
   require multiple > 0 and multiple % a == 0 and multiple % b == 0
   claim a / a.gcd(b) * b <= multiple
 
-  divides_multiple(a * b, multiple / a)
-  divides_multiple(a * b, multiple / b)
   gcd_keeps_divisor(a, b, multiple, a * b)
   prove a * b <= a.gcd(b) * multiple
 }

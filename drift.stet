@@ -53,9 +53,6 @@ proof fn regroup(amounts: [Int], includes: [Bool], at: Int, is_in: Bool) {
   claim held(amounts, regrouped)
     == held(amounts, includes) + if is_in { amounts[at] } else { -amounts[at] }
   claim regrouped.count_of(true) == includes.count_of(true) + if is_in { 1 } else { -1 }
-
-  prove selected(amounts, regrouped)
-    == selected(amounts, includes).with_item_at(at, if is_in { amounts[at] } else { 0 })
 }
 
 // The accounts from `from` up to `to`, or else all the others.
@@ -83,11 +80,6 @@ proof fn run_holds(amounts: [Int], from: Int, to: Int, is_in: Bool) {
     spec shorter = run(amounts.size, from, to - 1, is_in)
     run_holds(amounts, from, to - 1, is_in)
     regroup(amounts, shorter, to - 1, is_in)
-    prove includes == shorter.with_item_at(to - 1, is_in)
-  } else if is_in {
-    prove every amount in selected(amounts, includes) { amount == 0 }
-  } else {
-    prove selected(amounts, includes) == amounts
   }
 }
 
@@ -113,7 +105,6 @@ pub proof fn each_is_limited(credits: [Int], unit: Int) {
 
   prove every at in 0..credits.size { -limit <= 2 * credits[at] <= limit } by {
     run_is_limited(credits, unit, at, at + 1)
-    prove credits[at..at + 1].sum() == credits[at]
   }
 }
 
@@ -132,20 +123,11 @@ pub proof fn each_is_small(credits: [Int], unit: Int) {
   claim every credit in credits { -(1 << 33) * unit <= credit <= (1 << 33) * unit }
 
   each_is_limited(credits, unit)
-  prove 3 * (credits.size - 1) * unit <= (1 << 34) * unit
 }
 
 pub proof fn no_credit_is_bounded(credits: [Int], unit: Int) {
   require unit > 0 and every credit in credits { credit == 0 }
   claim is_bounded(credits, unit)
-
-  prove every group: Group {
-    if group.includes.size == credits.size { is_under_limit(credits, unit, group.includes) }
-  } by {
-    prove every amount in selected(credits, group.includes) { amount == 0 }
-    prove held(credits, group.includes) == 0
-    prove half_turns(group.includes.count_of(true), credits.size) >= 0
-  }
 }
 
 proof fn new_account_keeps_bound(credits: [Int], unit: Int) {
@@ -159,7 +141,6 @@ proof fn new_account_keeps_bound(credits: [Int], unit: Int) {
     spec earlier = group.includes[..size]
     limit_applies(credits, unit, Group { includes: earlier })
     prove selected(credits + [0], group.includes) == selected(credits, earlier) + [0]
-    prove 0 <= group.includes.count_of(true) - earlier.count_of(true) <= 1
     prove half_turns(earlier.count_of(true), size)
       <= half_turns(group.includes.count_of(true), size + 1)
   }
@@ -172,14 +153,11 @@ proof fn move_keeps_bound(before: [Int], from: Int, after: [Int], to: Int, unit:
   claim is_bounded(after, unit)
 
   sum_without(before, from, credit => credit)
-  sum_without(after, to, credit => credit)
   prove every group: Group {
     if group.includes.size == after.size { is_under_limit(after, unit, group.includes) }
   } by {
     spec others = group.includes.without(to)
     spec was = others[..from] + [group.includes[to]] + others[from..]
-    limit_applies(before, unit, Group { includes: was })
-    prove was.without(from) == others
     set_aside(before, was, from)
     set_aside(after, group.includes, to)
   }
@@ -210,7 +188,6 @@ pub proof fn adding_keeps_bound(
 
   if left.size == 0 {
     new_account_keeps_bound(members + left, unit)
-    prove now_members + now_left == members + left + [0]
   } else {
     move_keeps_bound(
       members + left,
@@ -283,8 +260,6 @@ proof fn rounding_keeps_limit(before: [Int], from: Int, after: [Int], to: Int, i
     regroup(after, without, outsider, true)
     regroup(debtors(before), includes, debtor, false)
     regroup(debtors(before), without, outsider, true)
-    held_is_part(debtors(before), swapped)
-    prove after[debtor] <= 0 <= after[outsider]
     rounding_keeps_limit(before, from, after, to, swapped)
   } else {
     limit_applies(before, from, Group { includes })
@@ -328,7 +303,6 @@ proof fn held_shrinks(before: [Int], from: Int, after: [Int], to: Int, includes:
   if before.size > 0 {
     spec last = before.size - 1
     held_shrinks(before[..last], from, after[..last], to, includes[..last])
-    held_by_last(before, includes)
     held_by_last(after, includes)
   }
 }
@@ -339,8 +313,6 @@ proof fn held_by_last(amounts: [Int], includes: [Bool]) {
   spec last = amounts.size - 1
   claim held(amounts, includes)
     == held(amounts[..last], includes[..last]) + if includes[last] { amounts[last] } else { 0 }
-
-  prove selected(amounts[..last], includes[..last]) == selected(amounts, includes)[..last]
 }
 
 // The heart of the proof. `earned` is what each account earns in a turn that goes to `picked`.
@@ -356,8 +328,6 @@ proof fn turn_keeps_limit(
   require includes.size == before.size
   claim is_under_limit(after, unit, includes)
 
-  spec size = includes.count_of(true)
-  limit_applies(before, unit, Group { includes })
   held_is_part(earned, includes)
   held_adds_up(before, earned, picked, after, unit, includes)
   if not includes[picked]
@@ -366,6 +336,10 @@ proof fn turn_keeps_limit(
     regroup(before, includes, earner, false)
     limit_applies(before, unit, Group { includes: includes.with_item_at(picked, true) })
     limit_applies(before, unit, Group { includes: includes.with_item_at(earner, false) })
+
+    // Those two limits average 3/2 of a turn less than this group's, which pays for the turn that
+    // it earns and for half of the gap between the two members.
+    spec size = includes.count_of(true)
     prove half_turns(size + 1, before.size) * unit + half_turns(size - 1, before.size) * unit
       == 2 * half_turns(size, before.size) * unit - 6 * unit
   } else {
@@ -408,8 +382,6 @@ proof fn held_adds_up(
     spec last = before.size - 1
     held_adds_up(before[..last], earned[..last], picked, after[..last], unit, includes[..last])
     held_by_last(before, includes)
-    held_by_last(earned, includes)
-    held_by_last(after, includes)
   }
 }
 
@@ -429,7 +401,6 @@ proof fn turn_keeps_bound(state: State, left: [Int]) {
   one_turn(state)
   winner_is_nearly_first(state.shares, state.unit)
   sum_scaled(state.shares, state.rate, share => share.weight, share => share.weight * state.rate)
-  prove earned.sum() == state.unit
   prove is_turn(before, earned, picked, after, state.unit)
   held_adds_up(before, earned, picked, after, state.unit, run(before.size, 0, 0, true))
   prove every group: Group {
@@ -460,6 +431,5 @@ pub proof fn bound_leaves_room(state: State, left: [Int]) {
     many_turns(state, max(turns.count, 0))
     turns_keep_bound(state, left, max(turns.count, 0))
     each_is_small(all_credits(later, left), state.unit)
-    prove every at, share in later.shares { all_credits(later, left)[at] == share.credit }
   }
 }

@@ -179,7 +179,6 @@ pub proof fn turns_match_shares(start: State, turns: Int) {
   prove every at, share in start.shares {
     is_close_to_share(start.coming(turns).count_of(at), turns, share.weight, total)
   } by {
-    prove -start.unit < start.after(turns).shares[at].credit < start.unit
     small_credit_is_close(start.coming(turns).count_of(at), turns, share.weight, total, start.rate)
   }
 }

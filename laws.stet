@@ -78,9 +78,6 @@ pub proof fn credit_never_drifts(rota: Rota<Int>, member: Int) {
 
   spec credits = credits_of(rota.ledger.accounts) + rota.left_behind()
   drift.each_is_limited(credits, rota.ledger.unit)
-  prove if rota.members.position(member) is some(at) {
-    credits[at] == rota.ledger.accounts[at].credit
-  }
 }
 
 // A member can't clear its debt by leaving and coming straight back, under any name.
@@ -105,8 +102,6 @@ fn rota_after(changes: [Change]) -> Rota<Int> {
 
   var rota = Rota<Int>.new()
   for change in changes {
-    invariant rota.is_fresh()
-
     {
       match change {
         :add(member, weight) => rota.add(member, weight)

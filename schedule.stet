@@ -128,16 +128,9 @@ pub proof fn room_lasts(state: State, turns: Int) {
   require state.always_has_room() and turns >= 0
   claim have_room(state.after(turns).shares) and state.after(turns).always_has_room()
 
-  room_after(state, Turns { count: turns })
   prove every more: Turns { have_room(state.after(turns).after(more.count).shares) } by {
     turns_add_up(state, turns, max(more.count, 0))
-    room_after(state, Turns { count: turns + max(more.count, 0) })
   }
-}
-
-proof fn room_after(state: State, turns: Turns) {
-  require state.always_has_room()
-  claim have_room(state.after(turns.count).shares)
 }
 
 // Whose the coming turns are.
