@@ -47,7 +47,11 @@ type Phase = changed | fresh | carrying
 pub fn Ledger.new() -> Ledger { Ledger {} }
 
 // How much more weight would fit.
-pub fn Ledger.room(self) -> Weight { Int.max_value() - @full_total }
+pub fn Ledger.room(self) -> Weight {
+  claim result == Int.max_value() - @accounts.sum(account => account.weight)
+
+  Int.max_value() - @full_total
+}
 
 pub fn Ledger.add(edit self, weight: Weight) {
   require weight <= @room()
