@@ -22,12 +22,18 @@
 5. Nobody gains or loses credit by being suspended, resumed or given a new weight.
 6. A preview is the turns that follow, if nothing changes.
 7. Skipping cycles is the same as taking their turns one by one.
+8. Apart from turns, only rounding alters a credit, and only when and as far as README.md says.
+9. Whatever changes are made, credit stays within a limit that depends only on the most members that
+   there have been at once.
+10. No call panics.
 
 ## Other rules
 - Of two turns that fall due at the same time, the heavier member's goes first, and then that of the
   member that was added earlier.
 - Members that are a whole turn or more behind are all due now. The one with the most credit goes
   first, and then the one that was added earlier. That also settles a tie for who is least ahead.
+- Once credit has been rounded, two turns that would have tied may no longer tie, so either may go
+  first.
 - Suspending a suspended member, or resuming one that isn't, does nothing and isn't an error.
 - A suspended member's weight can be changed, and counts toward the limit on all the weights.
 - If several members have been removed, a new one takes the credit of the last that was removed and

@@ -46,11 +46,11 @@ goes next. NOTES.md has the rules for ties.
 With fixed weights from a fresh start, credit stays between -1 and 1. A start is fresh whatever was
 added, removed, suspended, resumed or reweighted before the first turn.
 
-Later changes can push credit further, which no rule could prevent, but never past 1.5 * (n - 1) turns
-either way, if there have been up to n members at once. Later turns even it out, but only among the
-active members. While a member that's removed, suspended or without weight holds a debt, the active
-ones stay owed that much between them, for as long as it's away. Cycles still come to match the
-weights. NOTES.md has an example.
+Later changes can push credit further, which no rule could prevent, but never past 1.5 * (n - 1)
+turns either way, if there have been up to n members at once. Later turns even it out, but only among
+the active members. While a member that's removed, suspended or without weight holds a debt, the
+active ones stay owed that much between them, and while it holds credit they stay that far ahead.
+Cycles still come to match the weights. NOTES.md has an example.
 
 Credit is an exact fraction while it has a common denominator that's a multiple of the cycle length
 and fits in an Int. Otherwise the first turn after a change rounds each credit toward 0, by less than
@@ -71,22 +71,40 @@ for weights in the billions.
 
 ## What's proved
 - With fixed weights from a fresh start, every member is always less than one turn from its exact
-  share, and each full cycle matches the weights exactly.
+  share, and each full cycle matches the weights exactly. That holds whatever changes came before
+  the first turn.
 - A suspended member is never picked, and somebody is picked whenever anybody is active.
 - If any turn is available, the one that's picked is available, and none that is falls due sooner.
+  That goes by the credits that the rota holds, which may have been rounded.
 - A preview equals the turns that follow, whatever changes came before it.
 - Skipping cycles gives each member the turns, and leaves it the credit, that calling `next` would.
 - Suspending, resuming and changing a weight alter nobody's credit. Adding or removing a member leaves
-  the others' alone. The next turn starts from exactly those credits, if the denominator that they're
-  kept in, times the new cycle length, fits in an Int.
+  the others' alone.
+- The next turn starts from exactly those credits, if they have a common denominator that's a
+  multiple of the cycle length and fits in an Int. Otherwise each moves toward 0, by less than
+  n / 2^62 of a turn. That limit is for one rounding, and the losses of many can add up.
+- A newcomer takes the credit of the last member that was removed and hasn't been replaced, and
+  otherwise starts with none.
+- Whatever changes are made, nobody's credit passes 1.5 * (n - 1) turns either way.
+- A call is refused only for the reasons above, and then changes nothing.
+- `status` reports the weight, suspension and credit that the rota holds, with the credit as a float.
+- No call panics. That leaves out running out of memory, or of the 2^32 - 1 members that a Set holds.
+  The count for `preview` or `skip_cycles` can't be negative, which is checked where you call them,
+  at run time if need be. So test a count that comes from outside first, as with `Size.of(count)`.
+- Apart from the first after a change, choosing a turn takes steps in proportion to the present
+  members.
 
 laws.stet states the promises that take several calls, for members that are Ints. The rest are claims
-on the methods in turns.stet and ledger.stet. They cover calls that return.
+on the methods in turns.stet and ledger.stet, which are proved here for Ints and Texts, and the line
+`must not panic` in turns.stet. Nothing is proved about how long a skip takes.
 
 ## What's only tested
-- How little is lost when credit is rounded.
-- That credit stays small through long runs of changes, and that cycles then match the weights again.
-- What `status` reports, and the credit that a new member starts with.
-- That calls don't panic. Indexes and overflow are checked at run time.
+- That cycles match the weights again after changes, and that credit comes back within one turn once
+  every member is active and every removed one has been replaced.
+- That the picks stay with those of a rota that never rounds. They can differ only where the rounding
+  so far could decide between two members.
+- Which `Problem` a refused call fails with.
 
-tests/model.tests also compares every call with a plain model that never rounds.
+tests/model.tests compares every call with a plain model, for small weights. tests/exact.tests
+compares picks, previews, credit and refusals with one that keeps fractions of any size, for up to 32
+members and weights up to the limit. The times above were measured by hand.
