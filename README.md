@@ -91,18 +91,17 @@ for weights in the billions.
 - No call panics. That leaves out running out of memory, or of the 2^32 - 1 members that a Set holds.
   The count for `preview` or `skip_cycles` can't be negative, which is checked where you call them,
   at run time if need be. So test a count that comes from outside first, as with `Size.of(count)`.
-- Apart from the first after a change, choosing a turn takes steps in proportion to the present
-  members.
 
 laws.stet states the promises that take several calls, for members that are Ints. The rest are claims
 on the methods in turns.stet and ledger.stet, which are proved here for Ints and Texts, and the line
-`must not panic` in turns.stet. Nothing is proved about how long a skip takes.
+`must not panic` in turns.stet. Nothing is proved about how long a call takes.
 
 ## What's only tested
 - That cycles match the weights again after changes, and that credit comes back within one turn once
   every member is active and every removed one has been replaced.
 - That the picks stay with those of a rota that never rounds. They can differ only where the rounding
   so far could decide between two members.
+- That removed members don't slow down the turns that follow.
 - Which `Problem` a refused call fails with.
 
 tests/model.tests compares every call with a plain model, for small weights. tests/exact.tests

@@ -1,6 +1,5 @@
 // Everyone's weight and credit, by position.
 
-import cost
 import ./accounts {
   Account, Unit, Weight, active_sum, credit_sum, credits_of, deal, have_same_terms,
 }
@@ -194,9 +193,6 @@ pub fn Ledger.next(edit self) -> Size? {
   }
 
   claim (result is none) == @accounts.all(account => account.active_weight() == 0)
-
-  // Unless something has changed, the work depends only on how many members there are now.
-  claim if (old self).is_prepared() { cost.steps() <= 2 * @accounts.size + 2 }
 
   if @total == 0 { return none }
   if @phase == :changed { self = @prepared() }

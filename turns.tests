@@ -227,6 +227,16 @@ test "members that come and go don't cost the others their share" {
   expect credits(rota).all(credit => credit.abs() < 1.0)
 }
 
+// If each turn looked at the removed members, this would run far past a test's limit.
+test "turns are as quick after thousands of removals as in a new rota" {
+  var rota = Rota<Int>.new(), counts = [0, 0]
+  for member in 0..3000 { rota.add(member, 1) }
+  expect rota.next() == 0
+  for member in 2..3000 { rota.remove(member) }
+  for _ in 0..2_000_000 { counts[rota.next() else panic("two are left")] += 1 }
+  expect counts == [1_000_000, 1_000_000]
+}
+
 test "removing a suspended member frees its room" {
   var rota = rota_of([Int.max_value()])
   rota.suspend("a")
