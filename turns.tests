@@ -215,6 +215,18 @@ test "newcomers take over from the last member removed first, however the denomi
   expect credits(rota) == [0.25, 0.25, -0.5, 0.0]
 }
 
+test "removing everyone and adding them back between turns doesn't starve anyone" {
+  weights = [5, 2]
+  var rota = rota_of(weights), letters = ""
+  for _ in 0..14 {
+    letters.add(spell(edit rota, 1))
+    for member in rota.member_list() { rota.remove(member) }
+    for at, weight in weights { rota.add(names[at], weight) }
+  }
+
+  expect letters == "abaabaaabaabaa"
+}
+
 test "members that come and go don't cost the others their share" {
   var rota = rota_of([1, 1]), letters = ""
   for _ in 0..1000 {
