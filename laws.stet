@@ -96,23 +96,42 @@ fn newcomer_takes_over(edit rota: Rota<Int>, leaver: Int, newcomer: Int, weight:
 
 type Change = add(Int, Int) | remove(Int) | set_weight(Int, Int) | suspend(Int) | resume(Int)
 
-// Makes a new rota, and tries these changes on it. Any of them may be refused.
+// Makes a change, unless it's refused.
+fn try_change(edit rota: Rota<Int>, change: Change) {
+  {
+    match change {
+      :add(member, weight) => rota.add(member, weight)
+      :remove(member) => rota.remove(member)
+      :set_weight(member, weight) => rota.set_weight(member, weight)
+      :suspend(member) => rota.suspend(member)
+      :resume(member) => rota.resume(member)
+    }
+  } catch _ {}
+}
+
+// However members leave, come back and change between two turns, none of them gains or loses credit
+// by it, as long as nobody new is added.
+fn members_keep_their_credit(edit rota: Rota<Int>, changes: [Change]) {
+  proved require every change in changes {
+    if change is :add(member, _) { rota.members.has(member) }
+  }
+
+  claim rota.ledger.unit == old rota.ledger.unit
+  claim every member: Int {
+    if (old rota).account(member) is some(was) and rota.account(member) is some(now) {
+      now.credit == was.credit
+    }
+  }
+
+  for change in changes { try_change(edit rota, change) }
+}
+
+// Makes a new rota, and tries these changes on it.
 fn rota_after(changes: [Change]) -> Rota<Int> {
   claim result.is_fresh()
 
   var rota = Rota<Int>.new()
-  for change in changes {
-    {
-      match change {
-        :add(member, weight) => rota.add(member, weight)
-        :remove(member) => rota.remove(member)
-        :set_weight(member, weight) => rota.set_weight(member, weight)
-        :suspend(member) => rota.suspend(member)
-        :resume(member) => rota.resume(member)
-      }
-    } catch _ {}
-  }
-
+  for change in changes { try_change(edit rota, change) }
   rota
 }
 

@@ -18,7 +18,7 @@ fn Audit.new() -> Audit {
 }
 
 fn Audit.active_weight(self, member: Int) -> Int {
-  status = @rota.status(member) else panic("nobody is removed")
+  status = @rota.status(member) else return 0
   if status.is_suspended { 0 } else { status.weight }
 }
 
@@ -102,22 +102,41 @@ test "after any changes, cycles soon match the weights again" (changes: List<[We
 type Change = reweigh(Weight) | suspend | resume | remove
 type Member = Int where 0 <= it < members
 
-// Takes a turn after each change. A member that was removed is added again by its next change.
+// A member that was removed is added again by its next change.
+fn apply(edit rota: Rota<Int>, member: Member, change: Change) {
+  if rota.status(member) is none { rota.add(member, 1) }
+  match change {
+    :reweigh(weight) => rota.set_weight(member, weight)
+    :suspend => rota.suspend(member)
+    :resume => rota.resume(member)
+    :remove => rota.remove(member)
+  }
+}
+
+// Takes a turn after each change.
 fn rota_after(changes: [(Member, Change)]) -> Rota<Int> {
   var rota = Audit.new().rota
   for (member, change) in changes {
-    if rota.status(member) is none { rota.add(member, 1) }
-    match change {
-      :reweigh(weight) => rota.set_weight(member, weight)
-      :suspend => rota.suspend(member)
-      :resume => rota.resume(member)
-      :remove => rota.remove(member)
-    }
-
+    apply(edit rota, member, change)
     _ = rota.next()
   }
 
   rota
+}
+
+type Few = Int where 0 <= it <= 2
+
+test "whoever leaves and comes back, each member's credit is its own share less its own turns" (
+  steps: List<(Member, Change, Few)>,
+) {
+  var audit = Audit.new()
+  for (member, change, turns_after) in steps {
+    apply(edit audit.rota, member, change)
+    for _ in 0..turns_after { audit.take_turn() }
+    for each, owed in audit.owed {
+      if audit.rota.status(each) is some(status) { expect (status.credit - owed).abs() < 1e-9 }
+    }
+  }
 }
 
 // A skip of many cycles would take as long as their turns if this weren't so.
