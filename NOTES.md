@@ -36,6 +36,5 @@
   first.
 - Suspending a suspended member, or resuming one that isn't, does nothing and isn't an error.
 - A suspended member's weight can be changed, and counts toward the limit on all the weights.
-- If several members have been removed, a new one takes the credit of the last that was removed and
-  hasn't been replaced. So removing a member and adding it straight back doesn't clear its debt.
+- A member that comes back after it was replaced is a newcomer like any other.
 - `skip_cycles` reports on every member, with 0 for those that aren't active.

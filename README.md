@@ -29,7 +29,7 @@ Map's key. A Rota is an ordinary value, so tasks that share one should keep it i
 | `preview(count)` | Returns whose the coming turns are, without taking them. It's empty if nobody is active. |
 | `suspend(member)`, `resume(member)` | Leaves a member out for a while. It keeps its credit, and earns none meanwhile. |
 | `set_weight(member, weight)` | Changes its share from the next turn on. It keeps its credit. |
-| `remove(member)` | Forgets a member. Its credit goes to the next member that's added. |
+| `remove(member)` | Takes a member out. Its credit is kept until it's added again, or a newcomer replaces it. |
 | `skip_cycles(count)` | Takes that many cycles of turns, and returns how many each member got. |
 | `cycle_length()` | The turns in a cycle, which is the sum of the active weights. |
 | `status(member)`, `member_list()` | A member's weight, suspension and credit, and who the members are. |
@@ -83,7 +83,8 @@ for weights in the billions.
 - The next turn starts from exactly those credits, if they have a common denominator that's a
   multiple of the cycle length and fits in an Int. Otherwise each moves toward 0, by less than
   n / 2^62 of a turn. That limit is for one rounding, and the losses of many can add up.
-- A newcomer takes the credit of the last member that was removed and hasn't been replaced, and
+- A member that comes back takes its own credit, unless it has been replaced. Anyone else that's added
+  takes the credit of the last member that was removed and hasn't come back or been replaced, and
   otherwise starts with none.
 - Whatever changes are made, nobody's credit passes 1.5 * (n - 1) turns either way.
 - A call is refused only for the reasons above, and then changes nothing.

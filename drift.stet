@@ -177,13 +177,20 @@ proof fn set_aside(amounts: [Int], includes: [Bool], at: Int) {
 pub proof fn adding_keeps_bound(
   members: [Int],
   left: [Int],
+  taken: Int,
   now_members: [Int],
   now_left: [Int],
   unit: Int,
 ) {
   require is_bounded(members + left, unit)
-  require now_members == members + [left.last() else 0]
-    and now_left == left[..max(left.size - 1, 0)]
+  require if left.size == 0 {
+    now_members == members + [0] and now_left.size == 0
+  } else {
+    0 <= taken < left.size
+      and now_members == members + [left[taken]]
+      and now_left == left.without(taken)
+  }
+
   claim is_bounded(now_members + now_left, unit)
 
   if left.size == 0 {
@@ -191,7 +198,7 @@ pub proof fn adding_keeps_bound(
   } else {
     move_keeps_bound(
       members + left,
-      members.size + left.size - 1,
+      members.size + taken,
       now_members + now_left,
       members.size,
       unit,

@@ -80,9 +80,10 @@ pub proof fn credit_never_drifts(rota: Rota<Int>, member: Int) {
   drift.each_is_limited(credits, rota.ledger.unit)
 }
 
-// A member can't clear its debt by leaving and coming straight back, under any name.
+// A member can't clear its debt by leaving and coming straight back, under its own name or a new
+// one.
 fn newcomer_takes_over(edit rota: Rota<Int>, leaver: Int, newcomer: Int, weight: Int) {
-  claim if succeeds {
+  claim if succeeds and not (old rota.departed).has(newcomer) {
     (old rota).account(leaver) is some(was)
       and rota.account(newcomer) is some(now)
       and now.credit == was.credit
@@ -98,6 +99,13 @@ type Change = add(Int, Int) | remove(Int) | set_weight(Int, Int) | suspend(Int) 
 
 // Makes a change, unless it's refused.
 fn try_change(edit rota: Rota<Int>, change: Change) {
+  claim if (old rota).is_fresh() { rota.is_fresh() }
+  claim rota.ledger.unit == old rota.ledger.unit
+  claim if change is not :add(_, _)
+      or change is :add(added, _) and (old rota).credit_of(added) is not none {
+    every member: Int { rota.credit_of(member) == (old rota).credit_of(member) }
+  }
+
   {
     match change {
       :add(member, weight) => rota.add(member, weight)
@@ -123,7 +131,11 @@ fn members_keep_their_credit(edit rota: Rota<Int>, changes: [Change]) {
     }
   }
 
-  for change in changes { try_change(edit rota, change) }
+  for change in changes {
+    invariant every member: Int { rota.credit_of(member) == (old rota).credit_of(member) }
+
+    try_change(edit rota, change)
+  }
 }
 
 // Makes a new rota, and tries these changes on it.

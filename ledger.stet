@@ -52,24 +52,29 @@ pub fn Ledger.room(self) -> Weight {
   Int.max_value() - @full_total
 }
 
-pub fn Ledger.add(edit self, weight: Weight) {
+// Opens an account, with the credit of the vacated one at `vacancy`. That's none only if there are
+// no vacated accounts.
+pub fn Ledger.add(edit self, weight: Weight, vacancy: Size?) {
   require weight <= @room()
+  require if vacancy is some(at) { at < @vacated.size } else { @vacated.is_empty() }
   proved require @accounts.size < max_accounts
   claim @unit == old @unit
-  claim if (old @vacated).last() is some(latest) {
-    @accounts == old @accounts + [Account { weight, credit: latest.credit }]
-      and @vacated == (old @vacated)[..old @vacated.size - 1]
+  claim if vacancy is some(at) {
+    @accounts == old @accounts + [Account { weight, credit: (old @vacated)[at].credit }]
+      and @vacated == (old @vacated).without(at)
   } else {
     @accounts == old @accounts + [Account { weight, credit: 0 }] and @vacated.is_empty()
   }
 
-  @accounts.push(Account { weight, credit: @vacated.pop()?.credit else 0 })
+  credit = if vacancy is some(at) { @vacated.remove(at).credit } else { 0 }
+  @accounts.push(Account { weight, credit })
   @total += weight
   @full_total += weight
   @phase = :changed
   proof adding_keeps_bound(
     credits_of(old @accounts),
     credits_of(old @vacated),
+    vacancy else 0,
     credits_of(@accounts),
     credits_of(@vacated),
     @unit,
@@ -91,7 +96,7 @@ pub fn Ledger.change(edit self, at: Size, weight: Weight, is_suspended: Bool) {
   if after.active_weight() != before.active_weight() { @phase = :changed }
 }
 
-// Sets an account aside for the next `add`, credit and all. Cancelling its credit against the
+// Sets an account aside for a later `add`, credit and all. Cancelling its credit against the
 // others' would let members that come and go take turns from those that stay.
 pub fn Ledger.remove(edit self, at: Size) {
   require at < @accounts.size

@@ -49,8 +49,15 @@ pub data Status {
 }
 
 // A member can be any value that a Map can have as a key, such as a name or an id.
-pub type Rota<Member: Key + Copy + Owned> { members: Set<Member>, ledger: Ledger }
-  claim @members.size == @ledger.accounts.size
+pub type Rota<Member: Key + Copy + Owned> {
+  members: Set<Member>,
+
+  // The members that were removed and haven't come back or been replaced, with the latest last.
+  departed: Set<Member>,
+  ledger: Ledger,
+}
+  claim @members.size == @ledger.accounts.size and @departed.size == @ledger.vacated.size
+  claim every member: Member { not (@members.has(member) and @departed.has(member)) }
   claim every pub method {
     @most_members() == max((old self).most_members(), @members.size)
   }
@@ -62,11 +69,11 @@ pub type Rota<Member: Key + Copy + Owned> { members: Set<Member>, ledger: Ledger
 pub fn Rota.new() -> Rota<Member> {
   claim result.is_fresh() and result.members.size == 0 and result.left_behind().size == 0
 
-  Rota { members: Set(), ledger: Ledger.new() }
+  Rota { members: Set(), departed: Set(), ledger: Ledger.new() }
 }
 
-// Registers a member. It starts with no credit, unless it takes the place of one that was removed.
-// One whose weight is 0 gets no turns.
+// Registers a member. It starts with no credit, unless it comes back or takes the place of one that
+// was removed. One whose weight is 0 gets no turns.
 pub fn Rota.add(edit self, take member: Member, weight: Int) fails Problem {
   claim fails == ((old @members).has(old member) or not (0 <= weight <= (old @ledger).room()))
   claim if fails { identical(self, old self) }
@@ -75,30 +82,39 @@ pub fn Rota.add(edit self, take member: Member, weight: Int) fails Problem {
     identical(@members.keys(), (old @members).keys() + [old member])
   }
 
-  // It takes the credit of the last member that was removed and hasn't been replaced, if there is
-  // one. Nobody takes that credit again.
+  // It takes back its own credit, if that's still kept. Otherwise it takes that of the last member
+  // that was removed and hasn't been replaced, if there is one. Nobody takes that credit again.
   spec left = (old self).left_behind()
+  spec taken = (old @departed).position(old member) else left.size - 1
   claim if succeeds {
     @account(old member) is some(added)
       and added.weight == weight
       and not added.is_suspended
-      and added.credit == (left.last() else 0)
-      and @left_behind() == left[..max(left.size - 1, 0)]
+      and if left.size == 0 {
+        added.credit == 0 and @left_behind().size == 0
+      } else {
+        added.credit == left[taken]
+          and @left_behind() == left.without(taken)
+          and identical(@departed.keys(), (old @departed).keys().without(taken))
+      }
   }
 
   if @members.has(member) { fail :duplicate_member }
   if weight < 0 { fail :negative_weight }
   if weight > @ledger.room() { fail :too_much_weight }
+  vacancy = @departed.position(member) else Size.of(@departed.size - 1)
+  if vacancy is some(at) { remove_in_order(edit @departed, at) }
   @members.put(member)
-  @ledger.add(weight)
+  @ledger.add(weight, vacancy)
 }
 
-// Forgets a member. Nobody else's credit changes, and its own is kept for the next one that's
-// added.
+// Takes a member out. Nobody else's credit changes, and its own is kept until it comes back or a
+// newcomer takes its place.
 pub fn Rota.remove(edit self, member: read Member) fails Problem {
   claim fails == not (old @members).has(member)
   claim if (old self).account(member) is some(was) {
     @left_behind() == (old self).left_behind() + [was.credit]
+      and identical(@departed.keys(), (old @departed).keys() + [member])
   } else {
     identical(self, old self)
   }
@@ -109,15 +125,9 @@ pub fn Rota.remove(edit self, member: read Member) fails Problem {
 
   at = @position_of(member)
   @ledger.remove(at)
-  @members.retain(other => other != member)
-  prove @members.keys() == (old @members).keys().filter(other => other != member)
+  remove_in_order(edit @members, at)
+  @departed.add(member)
   proof filter_drops_one((old @members).keys(), at, other => other != member)
-  prove @members.keys() == (old @members).keys().without(at)
-  prove every other: Member {
-    if other != member and (old @members).position(other) is some(was) {
-      @members.position(other) == if was < at { was } else { was - 1 }
-    }
-  }
 }
 
 // Changes a member's share of the turns from now on. It keeps its credit, and stays suspended if it
@@ -191,7 +201,7 @@ pub fn Rota.next(edit self) -> Member? {
   }
 
   // Removed members' credit stays as it is, unless a change has to round it.
-  claim @ledger.vacated == (old @ledger).prepared().vacated
+  claim @ledger.vacated == (old @ledger).prepared().vacated and identical(@departed, old @departed)
 
   // Nobody's weight changes, and nobody's suspension ends.
   claim identical(@members, old @members)
@@ -232,6 +242,7 @@ pub fn Rota.skip_cycles(edit self, count: Count) -> Map<Member, Int> fails Probl
   }
 
   claim identical(@members, old @members)
+    and identical(@departed, old @departed)
     and have_same_terms(@ledger.accounts, old @ledger.accounts)
 
   if @ledger.total.checked_mul(count) is none { fail :too_many_turns }
@@ -276,6 +287,30 @@ fn Rota.position_of(self, member: read Member) -> Size fails Problem {
   @members.position(member) else fail :unknown_member
 }
 
+fn remove_in_order<Member: Key + Copy + Owned>(edit set: Set<Member>, at: Size) {
+  require at < set.size
+  claim identical(set.keys(), (old set).keys().without(at))
+  claim every other: Member {
+    if (old set).position(other) is some(was) and was != at {
+      set.position(other) == if was < at { was } else { was - 1 }
+    } else {
+      not set.has(other)
+    }
+  }
+
+  // `retain` rebuilds the whole set, which the last member doesn't need.
+  member = copy set.key_at(at)
+  if at == set.size - 1 {
+    set.swap_remove(member)
+  } else {
+    set.retain(other => other != member)
+    prove set.keys() == (old set).keys().filter(other => other != member)
+    proof filter_drops_one((old set).keys(), at, other => other != member)
+  }
+
+  prove set.keys() == (old set).keys().without(at)
+}
+
 // The claims above are written in terms of these definitions, which are never compiled.
 
 spec fn Rota.account(self, member: read Member) -> Account? {
@@ -305,11 +340,18 @@ spec fn Rota.keeps_others(self, before: Rota<Member>, member: read Member) -> Bo
 spec fn Rota.changes_only_terms(self, before: Rota<Member>, member: read Member) -> Bool {
   @keeps_others(before, member)
     and identical(@members, before.members)
+    and identical(@departed, before.departed)
     and @left_behind() == before.left_behind()
 }
 
-// The credits of the members that were removed and haven't been replaced, with the latest last.
+// The credits of the departed members, in the same order.
 spec fn Rota.left_behind(self) -> [Int] { credits_of(@ledger.vacated) }
+
+// A member's credit, whether it's present or departed.
+spec fn Rota.credit_of(self, member: read Member) -> Int? {
+  if @account(member) is some(account) { return account.credit }
+  @ledger.vacated[try @departed.position(member)].credit
+}
 
 proof fn filter_drops_one<T: Exact>(items: [T], at: Int, keep: fn(T) -> Bool) {
   require 0 <= at < items.size and every i, item in items { keep(item) == (i != at) }

@@ -215,6 +215,16 @@ test "newcomers take over from the last member removed first, however the denomi
   expect credits(rota) == [0.25, 0.25, -0.5, 0.0]
 }
 
+test "a member that comes back takes its own credit, unless a newcomer has taken it" {
+  var rota = rota_of([4, 3, 2, 1])
+  expect spell(edit rota, 1) == "a"
+  for member in rota.member_list() { rota.remove(member) }
+
+  // e replaces d, so d in its turn replaces c.
+  for member in ["b", "e", "d", "a", "c"] { rota.add(member, 1) }
+  expect credits(rota) == [0.3, 0.1, 0.2, -0.6, 0.0]
+}
+
 test "removing everyone and adding them back between turns doesn't starve anyone" {
   weights = [5, 2]
   var rota = rota_of(weights), letters = ""

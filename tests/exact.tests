@@ -11,7 +11,7 @@ data Member { id: Int, weight: Int, is_suspended: Bool = false, credit: Integer 
 
 data Model {
   members: List<Member> = [],
-  left_behind: List<Integer> = [],
+  departed: List<Member> = [],
   whole_turn: Integer = Integer.from_int(1),
   last_total: Int = 0,
 
@@ -34,9 +34,7 @@ fn Model.total(self) -> Int { @members.sum(member => member.share()) }
 // Whether the credits have a common denominator that `total` divides, and that fits in an Int.
 fn Model.fits_exactly(self, total: Int) -> Bool {
   var factor = copy @whole_turn
-  for credit in @members.map(member => member.credit) + @left_behind {
-    factor = gcd(factor, credit)
-  }
+  for member in @members + @departed { factor = gcd(factor, member.credit) }
 
   least = quotient(@whole_turn, factor)
   quotient(least.mul_int(total), gcd(least, Integer.from_int(total))).to_int() is not none
@@ -44,12 +42,12 @@ fn Model.fits_exactly(self, total: Int) -> Bool {
 
 fn Model.start_using(edit self, total: Int) {
   if @allowed_loss > 0 or not @fits_exactly(total) {
-    @allowed_loss += @members.size + @left_behind.size
+    @allowed_loss += @members.size + @departed.size
   }
 
   @whole_turn = @whole_turn.mul_int(total)
   for edit member in @members { member.credit = member.credit.mul_int(total) }
-  for edit credit in @left_behind { credit = credit.mul_int(total) }
+  for edit member in @departed { member.credit = member.credit.mul_int(total) }
   @last_total = total
 }
 
@@ -117,14 +115,16 @@ fn Model.change(edit self, id: Int, change: Change) fails Problem {
   if change is :add(weight) {
     if found is not none { fail :duplicate_member }
     @check_weight(id, weight)
-    @members.push(Member { id, weight, credit: @left_behind.pop() else Integer.from_int(0) })
+    own = @departed.find_where(member => member.id == id)
+    before = if own is some(at) { @departed.remove(at) } else { @departed.pop() }
+    @members.push(Member { id, weight, credit: before?.credit else Integer.from_int(0) })
     return
   }
 
   at = found else fail :unknown_member
   match change {
     :add(_) => {}
-    :remove => @left_behind.push(@members.remove(at).credit)
+    :remove => @departed.push(@members.remove(at))
     :set_weight(weight) => {
       @check_weight(id, weight)
       @members[at].weight = weight

@@ -19,7 +19,7 @@ type Step =
 const whole_turn = 2_329_089_562_800
 
 data Member { id: Int, weight: Int, is_suspended: Bool = false, credit: Int }
-data Model { members: List<Member> = [], left_behind: List<Int> = [] }
+data Model { members: List<Member> = [], departed: List<Member> = [] }
 
 fn Member.is_active(self) -> Bool { @weight > 0 and not @is_suspended }
 
@@ -57,11 +57,13 @@ fn apply(edit rota: Rota<Int>, edit model: Model, step: Step) {
   match step {
     :add(id, weight) => if model.position(id) is none {
       rota.add(id, weight)
-      model.members.push(Member { id, weight, credit: model.left_behind.pop() else 0 })
+      own = model.departed.find_where(member => member.id == id)
+      before = if own is some(at) { model.departed.remove(at) } else { model.departed.pop() }
+      model.members.push(Member { id, weight, credit: before?.credit else 0 })
     }
     :remove(id) => if model.position(id) is some(at) {
       rota.remove(id)
-      model.left_behind.push(model.members.remove(at).credit)
+      model.departed.push(model.members.remove(at))
     }
     :set_weight(id, weight) => if model.position(id) is some(at) {
       rota.set_weight(id, weight)
