@@ -237,6 +237,18 @@ test "removing everyone and adding them back between turns doesn't starve anyone
   expect letters == "abaabaaabaabaa"
 }
 
+test "a reload that lists a newcomer first doesn't starve those that it lists later" {
+  var rota = rota_of([1, 1]), letters = ""
+  rota.add("c", 1)
+  for reload in 0..30 {
+    letters.add(spell(edit rota, 1))
+    for member in rota.member_list() { rota.remove(member) }
+    for member in ["{reload}", "a", "b"] { rota.add(member, 1) }
+  }
+
+  expect letters.count("a") == 10 and letters.count("b") == 10
+}
+
 test "members that come and go don't cost the others their share" {
   var rota = rota_of([1, 1]), letters = ""
   for _ in 0..1000 {
