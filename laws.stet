@@ -117,25 +117,23 @@ fn try_change(edit rota: Rota<Int>, change: Change) {
   } catch _ {}
 }
 
-// However members leave, come back and change between two turns, none of them gains or loses credit
-// by it, as long as nobody new is added.
-fn members_keep_their_credit(edit rota: Rota<Int>, changes: [Change]) {
-  proved require every change in changes {
-    if change is :add(member, _) { rota.members.has(member) }
-  }
+// Takes a turn, and returns the rota as that left it, and as some changes then leave it.
+fn changes_after_a_turn(take rota: Rota<Int>, changes: [Change]) -> (Rota<Int>, Rota<Int>) {
+  proved require rota.cycle_length() > 0
 
-  claim rota.ledger.unit == old rota.ledger.unit
+  // Whoever leaves, comes back or joins between two turns, a member that's there for both neither
+  // gains nor loses credit by it.
+  claim result.1.ledger.unit == result.0.ledger.unit
   claim every member: Int {
-    if (old rota).account(member) is some(was) and rota.account(member) is some(now) {
+    if result.0.account(member) is some(was) and result.1.account(member) is some(now) {
       now.credit == was.credit
     }
   }
 
-  for change in changes {
-    invariant every member: Int { rota.credit_of(member) == (old rota).credit_of(member) }
-
-    try_change(edit rota, change)
-  }
+  _ = rota.next()
+  var changed = copy rota
+  for change in changes { try_change(edit changed, change) }
+  (rota, changed)
 }
 
 // Makes a new rota, and tries these changes on it.

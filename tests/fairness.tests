@@ -139,6 +139,30 @@ test "whoever leaves and comes back, each member's credit is its own share less 
   }
 }
 
+type Name = Int where 0 <= it < 2 * members
+
+test "whoever comes and goes between two turns, those that are there for both keep their credit" (
+  reloads: List<(List<Name>, List<Name>)>,
+) {
+  var rota = Rota<Int>.new()
+  for member in 0..members { rota.add(member, 1 + member) }
+  for (leaving, joining) in reloads {
+    _ = rota.next()
+    before = copy rota
+    for name in leaving {
+      if rota.status(name) is not none { rota.remove(name) }
+    }
+
+    for name in joining {
+      if rota.status(name) is none { rota.add(name, 1 + name) }
+    }
+
+    for name in before.member_list() {
+      if rota.status(name) is some(status) { expect status == before.status(name) }
+    }
+  }
+}
+
 // A skip of many cycles would take as long as their turns if this weren't so.
 test "cycles settle even if absent members hold credit or debt" (changes: List<(Member, Change)>) {
   var rota = rota_after(changes)
