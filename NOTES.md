@@ -19,10 +19,12 @@
 2. With fixed weights from a fresh start, a full cycle gives everyone exactly their weight.
 3. A suspended member is never picked, and somebody is picked whenever anybody can be.
 4. Among members whose turn is available, the one whose turn falls due soonest goes next.
-5. Nobody gains or loses credit by being suspended, resumed or given a new weight.
+5. Nobody gains or loses credit by being suspended, resumed or given a new weight. A member that's
+   there for two turns in a row keeps its credit, whoever leaves, comes back or joins between them.
 6. A preview is the turns that follow, if nothing changes.
 7. Skipping cycles is the same as taking their turns one by one.
-8. Apart from turns, only rounding alters a credit, and only when and as far as README.md says.
+8. Apart from turns and replacements, only rounding alters a credit, and only when and as far as
+   README.md says.
 9. Whatever changes are made, credit stays within a limit that depends only on the most members that
    there have been at once.
 10. No call panics.
@@ -36,5 +38,9 @@
   first.
 - Suspending a suspended member, or resuming one that isn't, does nothing and isn't an error.
 - A suspended member's weight can be changed, and counts toward the limit on all the weights.
-- A member that comes back after it was replaced is a newcomer like any other.
+- A member that comes back after its replacement is final is a newcomer like any other.
+- If it comes back sooner, the newcomer that had its credit starts again, as if it had just been
+  added, but keeps its place in the order. If that newcomer leaves before a turn, the member that it
+  replaced counts as just removed.
+- A removed member's name stays in memory until it comes back or its replacement is final.
 - `skip_cycles` reports on every member, with 0 for those that aren't active.

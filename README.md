@@ -52,6 +52,11 @@ the active members. While a member that's removed, suspended or without weight h
 active ones stay owed that much between them, and while it holds credit they stay that far ahead.
 Cycles still come to match the weights. NOTES.md has an example.
 
+A removed member's credit is kept for it. A newcomer replaces the last member that was removed and
+hasn't come back or been replaced, and takes over its credit, or else starts with none. A replacement
+is final only once a turn is taken. So you can reload your members by removing them all and adding
+the new list, in any order, and those that stay keep their own credit.
+
 Credit is an exact fraction while it has a common denominator that's a multiple of the cycle length
 and fits in an Int. Otherwise the first turn after a change rounds each credit toward 0, by less than
 n / 2^62 of a turn.
@@ -78,14 +83,16 @@ for weights in the billions.
   That goes by the credits that the rota holds, which may have been rounded.
 - A preview equals the turns that follow, whatever changes came before it.
 - Skipping cycles gives each member the turns, and leaves it the credit, that calling `next` would.
+- Whatever changes come between two turns, a member that's there for both keeps its credit, even if it
+  was removed and added again.
 - Suspending, resuming and changing a weight alter nobody's credit. Adding or removing a member leaves
-  the others' alone.
+  the others' alone, except when it takes its own back from a newcomer that joined since the last turn.
 - The next turn starts from exactly those credits, if they have a common denominator that's a
   multiple of the cycle length and fits in an Int. Otherwise each moves toward 0, by less than
   n / 2^62 of a turn. That limit is for one rounding, and the losses of many can add up.
-- A member that comes back takes its own credit, unless it has been replaced. Anyone else that's added
-  takes the credit of the last member that was removed and hasn't come back or been replaced, and
-  otherwise starts with none.
+- A member that comes back has its own credit, unless its replacement is final. A newcomer takes the
+  credit of the last member that was removed and hasn't come back or been replaced, and otherwise
+  starts with none.
 - Whatever changes are made, nobody's credit passes 1.5 * (n - 1) turns either way.
 - A call is refused only for the reasons above, and then changes nothing.
 - `status` reports the weight, suspension and credit that the rota holds, with the credit as a float.

@@ -221,6 +221,17 @@ pub proof fn removing_keeps_bound(
   move_keeps_bound(members + left, at, now_members + now_left, members.size + left.size - 1, unit)
 }
 
+pub proof fn swapping_keeps_bound(before: [Int], first: Int, second: Int, after: [Int], unit: Int) {
+  require is_bounded(before, unit) and 0 <= first < second < before.size
+  require after == before.with_item_at(first, before[second]).with_item_at(second, before[first])
+  claim is_bounded(after, unit)
+
+  spec others = before.without(first)
+  spec halfway = others[..second] + [before[first]] + others[second..]
+  move_keeps_bound(before, first, halfway, second, unit)
+  move_keeps_bound(halfway, second - 1, after, first, unit)
+}
+
 // Whether each credit in `after` is the one in `before`, in a new unit, or is nearer to 0.
 pub spec fn has_shrunk(before: [Int], from: Int, after: [Int], to: Int) -> Bool {
   after.size == before.size and every at, credit in before {

@@ -83,7 +83,7 @@ pub proof fn credit_never_drifts(rota: Rota<Int>, member: Int) {
 // A member can't clear its debt by leaving and coming straight back, under its own name or a new
 // one.
 fn newcomer_takes_over(edit rota: Rota<Int>, leaver: Int, newcomer: Int, weight: Int) {
-  claim if succeeds and not (old rota.departed).has(newcomer) {
+  claim if succeeds and (newcomer == leaver or (old rota).own_credit(newcomer) is none) {
     (old rota).account(leaver) is some(was)
       and rota.account(newcomer) is some(now)
       and now.credit == was.credit
@@ -100,11 +100,7 @@ type Change = add(Int, Int) | remove(Int) | set_weight(Int, Int) | suspend(Int) 
 // Makes a change, unless it's refused.
 fn try_change(edit rota: Rota<Int>, change: Change) {
   claim if (old rota).is_fresh() { rota.is_fresh() }
-  claim rota.ledger.unit == old rota.ledger.unit
-  claim if change is not :add(_, _)
-      or change is :add(added, _) and (old rota).credit_of(added) is not none {
-    every member: Int { rota.credit_of(member) == (old rota).credit_of(member) }
-  }
+  claim rota.keeps_own_credits(old rota)
 
   {
     match change {
@@ -132,7 +128,14 @@ fn changes_after_a_turn(take rota: Rota<Int>, changes: [Change]) -> (Rota<Int>, 
 
   _ = rota.next()
   var changed = copy rota
-  for change in changes { try_change(edit changed, change) }
+  for change in changes {
+    invariant every member: Int {
+      if rota.account(member) is some(was) { changed.own_credit(member) == was.credit }
+    }
+
+    try_change(edit changed, change)
+  }
+
   (rota, changed)
 }
 

@@ -5,7 +5,10 @@ import ./accounts {
 }
 import ./carry { is_exact, is_rounding_of }
 import ./cycles
-import ./drift { adding_keeps_bound, all_credits, is_bounded, max_accounts, removing_keeps_bound }
+import ./drift {
+  adding_keeps_bound, all_credits, is_bounded, max_accounts, removing_keeps_bound,
+  swapping_keeps_bound,
+}
 import ./fairness { comes_from_fresh_start, fresh_start_goes_on, fresh_start_repeats }
 import ./schedule {
   State, have_room, many_turns, repeats_again, room_lasts, shares_of, state_of, total_weight,
@@ -94,6 +97,29 @@ pub fn Ledger.change(edit self, at: Size, weight: Weight, is_suspended: Bool) {
   @total += after.active_weight() - before.active_weight()
   @full_total += after.weight - before.weight
   if after.active_weight() != before.active_weight() { @phase = :changed }
+}
+
+// Gives each of two accounts the other's credit.
+pub fn Ledger.swap_credit(edit self, first: Size, second: Size) {
+  require first < second < @accounts.size
+  spec before = old @accounts
+  claim @unit == old @unit and @vacated == old @vacated
+  claim @accounts
+    == before
+      .with_item_at(first, Account { ..before[first], credit: before[second].credit })
+      .with_item_at(second, Account { ..before[second], credit: before[first].credit })
+
+  credit = @accounts[first].credit
+  @accounts[first].credit = @accounts[second].credit
+  @accounts[second].credit = credit
+  @phase = :changed
+  proof swapping_keeps_bound(
+    credits_of(old @accounts) + credits_of(@vacated),
+    first,
+    second,
+    credits_of(@accounts) + credits_of(@vacated),
+    @unit,
+  )
 }
 
 // Sets an account aside for a later `add`, credit and all. Cancelling its credit against the

@@ -54,10 +54,26 @@ pub type Rota<Member: Key + Copy + Owned> {
 
   // The members that were removed and haven't come back or been replaced, with the latest last.
   departed: Set<Member>,
+
+  // The members that were replaced since the last turn, each with the newcomer that has its credit.
+  // Until a turn is taken, such a member can still come back and have it.
+  stand_ins: Map<Member, Member>,
   ledger: Ledger,
 }
   claim @members.size == @ledger.accounts.size and @departed.size == @ledger.vacated.size
   claim every member: Member { not (@members.has(member) and @departed.has(member)) }
+  claim every owner: Member {
+    if @stand_ins.get(owner) is some(newcomer) {
+      @members.has(newcomer) and not @members.has(owner) and not @departed.has(owner)
+    }
+  }
+  claim every a: Member {
+    every b: Member {
+      if @stand_ins.has(a) and @stand_ins.get(a) == @stand_ins.get(b) { a == b }
+    }
+  }
+  // Only a turn can cost a member its own credit, or add to it.
+  claim every pub method except [next, skip_cycles] { @keeps_own_credits(old self) }
   claim every pub method {
     @most_members() == max((old self).most_members(), @members.size)
   }
@@ -69,7 +85,7 @@ pub type Rota<Member: Key + Copy + Owned> {
 pub fn Rota.new() -> Rota<Member> {
   claim result.is_fresh() and result.members.size == 0 and result.left_behind().size == 0
 
-  Rota { members: Set(), departed: Set(), ledger: Ledger.new() }
+  Rota { members: Set(), departed: Set(), stand_ins: Map(), ledger: Ledger.new() }
 }
 
 // Registers a member. It starts with no credit, unless it comes back or takes the place of one that
@@ -77,23 +93,33 @@ pub fn Rota.new() -> Rota<Member> {
 pub fn Rota.add(edit self, take member: Member, weight: Int) fails Problem {
   claim fails == ((old @members).has(old member) or not (0 <= weight <= (old @ledger).room()))
   claim if fails { identical(self, old self) }
-  claim @keeps_others(old self, old member)
   claim if succeeds {
     identical(@members.keys(), (old @members).keys() + [old member])
+      and @account(old member) is some(added)
+      and added.weight == weight
+      and not added.is_suspended
   }
 
-  // It takes back its own credit, if that's still kept. Otherwise it takes that of the last member
-  // that was removed and hasn't been replaced, if there is one. Nobody takes that credit again.
+  // Nobody else is affected, except that a newcomer has to give this member's credit back.
+  spec heir = (old @stand_ins).get(old member) else old member
+  claim @ledger.unit == old @ledger.unit
+  claim every other: Member {
+    if (old self).account(other) is some(was) {
+      @account(other) is some(now)
+        and now == Account { ..was, credit: if other == heir { now.credit } else { was.credit } }
+    }
+  }
+
+  // A departed member takes its own credit. Otherwise the heir takes that of the last departed
+  // member, if there is one. Nobody takes that credit again.
   spec left = (old self).left_behind()
   spec taken = (old @departed).position(old member) else left.size - 1
   claim if succeeds {
-    @account(old member) is some(added)
-      and added.weight == weight
-      and not added.is_suspended
+    @account(heir) is some(account)
       and if left.size == 0 {
-        added.credit == 0 and @left_behind().size == 0
+        account.credit == 0 and @left_behind().size == 0
       } else {
-        added.credit == left[taken]
+        account.credit == left[taken]
           and @left_behind() == left.without(taken)
           and identical(@departed.keys(), (old @departed).keys().without(taken))
       }
@@ -102,10 +128,21 @@ pub fn Rota.add(edit self, take member: Member, weight: Int) fails Problem {
   if @members.has(member) { fail :duplicate_member }
   if weight < 0 { fail :negative_weight }
   if weight > @ledger.room() { fail :too_much_weight }
+
   vacancy = @departed.position(member) else Size.of(@departed.size - 1)
-  if vacancy is some(at) { remove_in_order(edit @departed, at) }
+  stand_in = @stand_ins.swap_remove(member)
+  if vacancy is some(at) {
+    owner = copy @departed.key_at(at)
+    if owner != member { @stand_ins[owner] = stand_in else member }
+    remove_in_order(edit @departed, at)
+  }
+
   @members.put(member)
   @ledger.add(weight, vacancy)
+  if stand_in is some(newcomer) {
+    at = @members.position(newcomer) else panic("a stand-in is a member")
+    @ledger.swap_credit(at, @members.size - 1)
+  }
 }
 
 // Takes a member out. Nobody else's credit changes, and its own is kept until it comes back or a
@@ -114,7 +151,7 @@ pub fn Rota.remove(edit self, member: read Member) fails Problem {
   claim fails == not (old @members).has(member)
   claim if (old self).account(member) is some(was) {
     @left_behind() == (old self).left_behind() + [was.credit]
-      and identical(@departed.keys(), (old @departed).keys() + [member])
+      and identical(@departed.keys(), (old @departed).keys() + [(old self).owner_of(member)])
   } else {
     identical(self, old self)
   }
@@ -124,9 +161,11 @@ pub fn Rota.remove(edit self, member: read Member) fails Problem {
   claim @keeps_others(old self, member)
 
   at = @position_of(member)
+  owner = @owner_of(member)
+  @stand_ins.swap_remove(owner)
+  @departed.put(owner)
   @ledger.remove(at)
   remove_in_order(edit @members, at)
-  @departed.add(member)
   proof filter_drops_one((old @members).keys(), at, other => other != member)
 }
 
@@ -207,7 +246,12 @@ pub fn Rota.next(edit self) -> Member? {
   claim identical(@members, old @members)
     and have_same_terms(@ledger.accounts, old @ledger.accounts)
 
-  @members.key_at(try @ledger.next())
+  // A turn makes every replacement final.
+  claim result is none or @stand_ins.is_empty()
+
+  at = try @ledger.next()
+  if not @stand_ins.is_empty() { @stand_ins = Map() }
+  @members.key_at(at)
 }
 
 // Returns whose the coming turns are, if nothing changes, and doesn't take them. It's empty if no
@@ -231,7 +275,9 @@ pub fn Rota.skip_cycles(edit self, count: Count) -> Map<Member, Int> fails Probl
   claim if fails or skipped == 0 {
     identical(self, old self)
   } else {
-    @ledger.state() == start.after(skipped) and @ledger.vacated == (old @ledger).prepared().vacated
+    @ledger.state() == start.after(skipped)
+      and @ledger.vacated == (old @ledger).prepared().vacated
+      and @stand_ins.is_empty()
   }
 
   claim if succeeds {
@@ -247,6 +293,7 @@ pub fn Rota.skip_cycles(edit self, count: Count) -> Map<Member, Int> fails Probl
 
   if @ledger.total.checked_mul(count) is none { fail :too_many_turns }
   counts = @ledger.skip_cycles(count)
+  if count > 0 and @ledger.total > 0 { @stand_ins = Map() }
   var by_member = Map<Member, Int>()
   for at in 0..@members.size {
     invariant by_member.size == at
@@ -285,6 +332,17 @@ pub fn Rota.status(self, member: read Member) -> Status? {
 
 fn Rota.position_of(self, member: read Member) -> Size fails Problem {
   @members.position(member) else fail :unknown_member
+}
+
+// Whose credit a member holds. That's its own, unless it's standing in for another.
+fn Rota.owner_of(self, member: read Member) -> Member {
+  claim @stand_ins.get(result) == member or (result == member and not @is_stand_in(member))
+
+  for owner, newcomer in @stand_ins {
+    if newcomer == member { return owner }
+  }
+
+  member
 }
 
 fn remove_in_order<Member: Key + Copy + Owned>(edit set: Set<Member>, at: Size) {
@@ -341,16 +399,28 @@ spec fn Rota.changes_only_terms(self, before: Rota<Member>, member: read Member)
   @keeps_others(before, member)
     and identical(@members, before.members)
     and identical(@departed, before.departed)
+    and identical(@stand_ins, before.stand_ins)
     and @left_behind() == before.left_behind()
 }
 
 // The credits of the departed members, in the same order.
 spec fn Rota.left_behind(self) -> [Int] { credits_of(@ledger.vacated) }
 
-// A member's credit, whether it's present or departed.
-spec fn Rota.credit_of(self, member: read Member) -> Int? {
-  if @account(member) is some(account) { return account.credit }
+spec fn Rota.is_stand_in(self, member: read Member) -> Bool {
+  any owner: Member { @stand_ins.get(owner) == member }
+}
+
+// The credit that's a member's own, wherever it's kept. A stand-in has none yet.
+spec fn Rota.own_credit(self, member: read Member) -> Int? {
+  if @is_stand_in(member) { return none }
+  if @account(@stand_ins.get(member) else member) is some(account) { return account.credit }
   @ledger.vacated[try @departed.position(member)].credit
+}
+
+spec fn Rota.keeps_own_credits(self, before: Rota<Member>) -> Bool {
+  @ledger.unit == before.ledger.unit and every member: Member {
+    if before.own_credit(member) is some(credit) { @own_credit(member) == credit }
+  }
 }
 
 proof fn filter_drops_one<T: Exact>(items: [T], at: Int, keep: fn(T) -> Bool) {

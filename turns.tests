@@ -215,14 +215,36 @@ test "newcomers take over from the last member removed first, however the denomi
   expect credits(rota) == [0.25, 0.25, -0.5, 0.0]
 }
 
-test "a member that comes back takes its own credit, unless a newcomer has taken it" {
+test "a member that comes back takes its own credit, even from a newcomer" {
   var rota = rota_of([4, 3, 2, 1])
   expect spell(edit rota, 1) == "a"
   for member in rota.member_list() { rota.remove(member) }
 
-  // e replaces d, so d in its turn replaces c.
-  for member in ["b", "e", "d", "a", "c"] { rota.add(member, 1) }
-  expect credits(rota) == [0.3, 0.1, 0.2, -0.6, 0.0]
+  // e replaces d, and then c when d comes back, and in the end nobody.
+  for member in ["b", "e"] { rota.add(member, 1) }
+  expect credits(rota) == [0.3, 0.1]
+  rota.add("d", 1)
+  expect credits(rota) == [0.3, 0.2, 0.1]
+  for member in ["a", "c"] { rota.add(member, 1) }
+  expect credits(rota) == [0.3, 0.0, 0.1, -0.6, 0.2]
+}
+
+test "a replacement is final once a turn is taken, and not before" {
+  var rota = rota_of([1, 1])
+  expect spell(edit rota, 1) == "a"
+  rota.remove("a")
+  rota.add("c", 0)
+  call = each("next", "skip", "skip nothing", "preview")
+  match call {
+    "next" => _ = rota.next()
+    "skip" => _ = rota.skip_cycles(1)
+    "skip nothing" => _ = rota.skip_cycles(0)
+    else => _ = rota.preview(1)
+  }
+
+  rota.add("a", 1)
+  is_final = call == "next" or call == "skip"
+  expect credits(rota) == if is_final { [0.5, -0.5, 0.0] } else { [0.5, 0.0, -0.5] }
 }
 
 test "removing everyone and adding them back between turns doesn't starve anyone" {

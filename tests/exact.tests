@@ -6,8 +6,9 @@ import big { Integer }
 import random
 import turns { Problem, Rota }
 
-// A member's credit is `credit / Model.whole_turn`.
-data Member { id: Int, weight: Int, is_suspended: Bool = false, credit: Integer }
+// A member's credit is `credit / Model.whole_turn`. `owner` is who may take it back until the next
+// turn. It's none for brand-new credit.
+data Member { id: Int, weight: Int, is_suspended: Bool = false, credit: Integer, owner: Int? }
 
 data Model {
   members: List<Member> = [],
@@ -91,6 +92,7 @@ fn take_turns(edit rota: Rota<Int>, edit model: Model, count: Size) {
     for edit member in model.members {
       member.credit = member.credit.add(per_weight.mul_int(member.share()))
       if member.id == id { member.credit = member.credit.sub(model.whole_turn) }
+      member.owner = member.id
     }
   }
 
@@ -110,14 +112,29 @@ fn Model.check_weight(self, id: Int, weight: Int) fails Problem {
   if others.checked_add(weight) is none { fail :too_much_weight }
 }
 
+fn Model.add(edit self, id: Int, weight: Int) {
+  own = @departed.find_where(member => (member.owner else member.id) == id)
+  before = if own is some(at) { @departed.remove(at) } else { @departed.pop() }
+  var added = Member { id, weight, credit: Integer.from_int(0), owner: none }
+  if before is some(left) {
+    added.credit = left.credit
+    added.owner = left.owner else left.id
+  }
+
+  if edit @members.first_where(member => member.owner == id) is some(stand_in) {
+    swap(edit stand_in.credit, edit added.credit)
+    swap(edit stand_in.owner, edit added.owner)
+  }
+
+  @members.push(added)
+}
+
 fn Model.change(edit self, id: Int, change: Change) fails Problem {
   found = @members.find_where(member => member.id == id)
   if change is :add(weight) {
     if found is not none { fail :duplicate_member }
     @check_weight(id, weight)
-    own = @departed.find_where(member => member.id == id)
-    before = if own is some(at) { @departed.remove(at) } else { @departed.pop() }
-    @members.push(Member { id, weight, credit: before?.credit else Integer.from_int(0) })
+    @add(id, weight)
     return
   }
 

@@ -18,7 +18,8 @@ type Step =
 // Every total from 1 to 30 divides this, so the model's shares are exact.
 const whole_turn = 2_329_089_562_800
 
-data Member { id: Int, weight: Int, is_suspended: Bool = false, credit: Int }
+// `owner` is who may take the credit back until the next turn. It's none for brand-new credit.
+data Member { id: Int, weight: Int, is_suspended: Bool = false, credit: Int, owner: Int? }
 data Model { members: List<Member> = [], departed: List<Member> = [] }
 
 fn Member.is_active(self) -> Bool { @weight > 0 and not @is_suspended }
@@ -48,18 +49,34 @@ fn Model.next(edit self) -> Int? {
   for edit member in @members {
     if member.is_active() { member.credit += whole_turn * member.weight / total }
     if member.id == id { member.credit -= whole_turn }
+    member.owner = member.id
   }
 
   id
+}
+
+fn Model.add(edit self, id: Int, weight: Int) {
+  own = @departed.find_where(member => (member.owner else member.id) == id)
+  before = if own is some(at) { @departed.remove(at) } else { @departed.pop() }
+  var added = Member { id, weight, credit: 0, owner: none }
+  if before is some(left) {
+    added.credit = left.credit
+    added.owner = left.owner else left.id
+  }
+
+  if edit @members.first_where(member => member.owner == id) is some(stand_in) {
+    swap(edit stand_in.credit, edit added.credit)
+    swap(edit stand_in.owner, edit added.owner)
+  }
+
+  @members.push(added)
 }
 
 fn apply(edit rota: Rota<Int>, edit model: Model, step: Step) {
   match step {
     :add(id, weight) => if model.position(id) is none {
       rota.add(id, weight)
-      own = model.departed.find_where(member => member.id == id)
-      before = if own is some(at) { model.departed.remove(at) } else { model.departed.pop() }
-      model.members.push(Member { id, weight, credit: before?.credit else 0 })
+      model.add(id, weight)
     }
     :remove(id) => if model.position(id) is some(at) {
       rota.remove(id)
