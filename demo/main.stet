@@ -1,5 +1,5 @@
 // A program that uses the package. It spreads requests over three backends, while one of them goes
-// down and another is given more to do.
+// down, another is given more to do and the third is replaced.
 import turns { Rota }
 
 fn send(edit backends: Rota<Text>, requests: Int) {
@@ -31,5 +31,12 @@ fn main() {
   Console.print("A million cycles later:")
   for name, count in backends.skip_cycles(1_000_000) {
     Console.print("  {name} had {count.with_commas()} more")
+  }
+
+  Console.print("With fir in place of elm:")
+  backends.remove("elm")
+  backends.add("fir", 2)
+  if backends.status("fir") is some(fir) {
+    Console.print("  fir takes over a credit of {fir.credit.to_fixed(2)}")
   }
 }

@@ -17,6 +17,8 @@ test "the demo prints what happens at each stage" {
       oak had 5,000,000 more
       elm had 2,000,000 more
       ash had 5,000,000 more
+    With fir in place of elm:
+      fir takes over a credit of -0.25
 
     """
 }
