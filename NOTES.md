@@ -11,6 +11,19 @@
   the member that got it. The two that stay are each owed 1.218 turns for good, since they already
   get every turn between them. Only cancelling their credit could clear that, and then members that
   come and go would starve those that stay. A suspension has the same effect while it lasts.
+- **Should a member's credit outlast its replacement?** It doesn't, so members that keep replacing
+  each other get their share only between them. Keep a, and let b and c replace each other on every
+  turn, all with weight 1: b gets no turns, and c gets half. With `suspend` and `resume` each gets a
+  quarter. Keeping credit for every name that was ever removed would take memory without limit, and
+  newcomers that leave with their debt would starve those that stay.
+- **Must skipping cycles after a change match the turns exactly?** It does, and so has to play them
+  out. Two members with weights of 100,000,000 and 100,000,001 take 1.5 s, and a thousand times the
+  weights take a thousand times as long. The alternative is to give each member count * weight turns
+  and leave the credits alone. That's immediate, but puts off paying back what's owed, so the counts
+  and the turns that follow could differ a little from those of `next`.
+- **Of two overdue turns, should the one that fell due first go first?** The one with more credit
+  does. Going by time would put a light member's small claim before a heavy member's large one, and
+  let suspensions push credit further. Turns are overdue only after changes.
 - **Who goes when nobody's turn is available?** That happens when suspended members hold all the
   credit. The work still has to go somewhere, so it goes to the active member who is least ahead.
 

@@ -41,7 +41,7 @@ negative, or the weights or the skipped turns add up to more than an Int holds.
 A member is *active* if it has some weight and isn't suspended. Its *credit* is its exact share of
 the turns so far, less the turns that it had. Its next turn is *available* while its credit isn't
 negative, and *falls due* when its credit would reach 1. The available turn that falls due soonest
-goes next. NOTES.md has the rules for ties.
+goes next. An overdue turn counts as due now, however late it is. NOTES.md has the rules for ties.
 
 With fixed weights from a fresh start, credit stays between -1 and 1. A start is fresh whatever was
 added, removed, suspended, resumed or reweighted before the first turn.
@@ -55,7 +55,8 @@ Cycles still come to match the weights. NOTES.md has an example.
 A removed member's credit is kept for it. A newcomer replaces the last member that was removed and
 hasn't come back or been replaced, and takes over its credit, or else starts with none. A replacement
 is final only once a turn is taken. So you can reload your members by removing them all and adding
-the new list, in any order, and those that stay keep their own credit.
+the new list, in any order, and those that stay keep their own credit. For a member that will miss
+some turns and then return, use `suspend`, since a newcomer could take its credit if it's removed.
 
 Credit is an exact fraction while it has a common denominator that's a multiple of the cycle length
 and fits in an Int. Otherwise the first turn after a change rounds each credit toward 0, by less than
@@ -67,12 +68,18 @@ A turn looks at every present member: about 40 ns for 10 members, and 4 µs for 
 The first turn after a change may have to count the credits in a new denominator, which takes several
 times as long, and up to 0.5 µs more if it rounds. That also goes through the credit of members that
 were removed and haven't been replaced, at about 10 ns each. It isn't needed when the denominator
-already suits the new cycle length, as it soon does if the same few lengths keep coming back.
+already suits the new cycle length. It soon does if the same few lengths keep coming back, but only
+until credit first has to be rounded. From then on, most changes of length need a new one. Until that
+turn is taken, each `preview` does the same work on a copy of all the credits.
+
+`remove` takes about 6 ns for each present member. Adding back a member that wasn't the last to go
+takes about 4 ns for each one that's still out. So removing 10,000 members takes about 0.3 s.
 
 From a fresh start, `skip_cycles` is immediate, whatever the weights and the count. After a change it
 takes turns one by one until they repeat, usually for two or three cycles of the weights in lowest
 terms. That's a few milliseconds for ten members with weights in the thousands, but seconds or more
-for weights in the billions.
+for weights in the billions, and near the limit on weights it will never finish. Every later skip
+takes at least one such cycle too, even if the change was undone before a turn.
 
 ## What's proved
 - With fixed weights from a fresh start, every member is always less than one turn from its exact
@@ -80,20 +87,24 @@ for weights in the billions.
   the first turn.
 - A suspended member is never picked, and somebody is picked whenever anybody is active.
 - If any turn is available, the one that's picked is available, and none that is falls due sooner.
-  That goes by the credits that the rota holds, which may have been rounded.
+  That goes by the credits that the rota holds, which may have been rounded, and counts all overdue
+  turns as due now.
 - A preview equals the turns that follow, whatever changes came before it.
 - Skipping cycles gives each member the turns, and leaves it the credit, that calling `next` would.
 - Whatever changes come between two turns, a member that's there for both keeps its credit, even if it
   was removed and added again.
-- Suspending, resuming and changing a weight alter nobody's credit. Adding or removing a member leaves
-  the others' alone, except when it takes its own back from a newcomer that joined since the last turn.
+- Suspending, resuming and changing a weight alter nobody's credit. Adding or removing a member
+  leaves the others' alone, except when it takes its own back from a newcomer that joined since the
+  last turn.
 - The next turn starts from exactly those credits, if they have a common denominator that's a
   multiple of the cycle length and fits in an Int. Otherwise each moves toward 0, by less than
   n / 2^62 of a turn. That limit is for one rounding, and the losses of many can add up.
 - A member that comes back has its own credit, unless its replacement is final. A newcomer takes the
   credit of the last member that was removed and hasn't come back or been replaced, and otherwise
   starts with none.
-- Whatever changes are made, nobody's credit passes 1.5 * (n - 1) turns either way.
+- Whatever changes are made, nobody's credit passes 1.5 * (n - 1) turns either way. A member that
+  replaces another starts from that one's credit, so the limit is on their turns together. It doesn't
+  stop one that's replaced again and again from going short.
 - A call is refused only for the reasons above, and then changes nothing.
 - `status` reports the weight, suspension and credit that the rota holds, with the credit as a float.
 - No call panics. That leaves out running out of memory, or of the 2^32 - 1 members that a Set holds.
@@ -109,7 +120,7 @@ on the methods in turns.stet and ledger.stet, which are proved here for Ints and
   every member is active and every removed one has been replaced.
 - That the picks stay with those of a rota that never rounds. They can differ only where the rounding
   so far could decide between two members.
-- That removed members don't slow down the turns that follow.
+- That removed members don't slow down a turn, unless it's the first after a change.
 - Which `Problem` a refused call fails with.
 
 tests/model.tests compares every call with a plain model, for small weights. tests/exact.tests

@@ -283,6 +283,25 @@ test "members that come and go don't cost the others their share" {
   expect credits(rota).all(credit => credit.abs() < 1.0)
 }
 
+// NOTES.md gives this case.
+test "members that replace each other share one credit, and suspended ones don't" {
+  var replacing = rota_of([1]), suspending = rota_of([1, 1, 1]), letters = "", fair_letters = ""
+  for member in names[1..3] { suspending.suspend(member) }
+  for turn in 0..400 {
+    member = names[1 + turn % 2]
+    replacing.add(member, 1)
+    letters.add(spell(edit replacing, 1))
+    replacing.remove(member)
+
+    suspending.resume(member)
+    fair_letters.add(spell(edit suspending, 1))
+    suspending.suspend(member)
+  }
+
+  expect ["a", "b", "c"].map(member => letters.count(member)) == [200, 0, 200]
+  expect ["a", "b", "c"].map(member => fair_letters.count(member)) == [200, 100, 100]
+}
+
 // If each turn looked at the removed members, this would run far past a test's limit.
 test "turns are as quick after thousands of removals as in a new rota" {
   var rota = Rota<Int>.new(), counts = [0, 0]
