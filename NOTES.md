@@ -17,10 +17,10 @@
   quarter. Keeping credit for every name that was ever removed would take memory without limit, and
   newcomers that leave with their debt would starve those that stay.
 - **Must skipping cycles after a change match the turns exactly?** It does, and so has to play them
-  out. Two members with weights of 100,000,000 and 100,000,001 take 1.5 s, and a thousand times the
-  weights take a thousand times as long. The alternative is to give each member count * weight turns
-  and leave the credits alone. That's immediate, but puts off paying back what's owed, so the counts
-  and the turns that follow could differ a little from those of `next`.
+  out. Two members with weights of 100,000,000 and 100,000,001 take 1.5 s, and the time grows in
+  proportion to the weights. The alternative is to give each member count * weight turns and leave
+  the credits alone. That's immediate, but puts off paying back what's owed, so the counts and the
+  turns that follow could differ a little from those of `next`.
 - **Of two overdue turns, should the one that fell due first go first?** The one with more credit
   does. Going by time would put a light member's small claim before a heavy member's large one, and
   let suspensions push credit further. Turns are overdue only after changes.
