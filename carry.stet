@@ -5,10 +5,7 @@
 // an Int, credit is rounded instead.
 
 import ./accounts { Account, Unit, credit_sum, credits_of, have_same_terms }
-import ./divisors {
-  cofactor_divides, divides_on, divides_product, factor_cancels, gcd_keeps_divisor,
-  gcd_of_remainder, lcm_is_least, remainder_keeps_divisor,
-}
+import ./divisors { cofactor_divides, gcd_keeps_divisor, lcm_is_least, remainder_keeps_divisor }
 import ./drift { each_is_small, is_bounded, max_accounts, rounding_keeps_bound, sums_are_limited }
 
 // Returns a unit that `total` divides. If one that counts every credit exactly fits, it's one of
@@ -25,16 +22,10 @@ pub fn unit_for(accounts: [Account], total: Int, unit: Unit) -> Unit {
 
   // The old unit may have factors from earlier totals, which no credit needs any more. Looking for
   // them takes longer, so it's left until they're in the way.
-  if common_multiple(unit, total) is some(found) {
-    proof multiple_is_exact(accounts, unit, unit, found)
-    return found
-  }
+  if common_multiple(unit, total) is some(found) { return found }
 
   least = least_unit(accounts, unit)
-  if common_multiple(least, total) is some(found) {
-    proof multiple_is_exact(accounts, unit, least, found)
-    return found
-  }
+  if common_multiple(least, total) is some(found) { return found }
 
   Int.max_value() / total * total
 }
@@ -74,11 +65,7 @@ fn least_unit(accounts: [Account], unit: Unit) -> Unit {
 
     if factor == 1 { break }
     next = factor.gcd(Int(account.credit % factor))
-    proof gcd_of_remainder(factor, account.credit)
-    prove unit % next == 0 by { divides_on(next, factor, unit) }
-    prove every done in accounts[..at] { done.credit % next == 0 } by {
-      divides_on(next, factor, done.credit)
-    }
+    prove every done in accounts[..at] { done.credit % next == 0 }
 
     prove every other: Unit {
       if is_exact(accounts, unit, other) { next * other % unit == 0 }
@@ -88,10 +75,6 @@ fn least_unit(accounts: [Account], unit: Unit) -> Unit {
     }
 
     factor = next
-  }
-
-  prove every account in accounts { account.credit * (unit / factor) % unit == 0 } by {
-    factor_cancels(unit, factor, account.credit)
   }
 
   prove every other: Unit {
@@ -226,9 +209,4 @@ proof fn losses_add_up(written_off: Int, truncated: Int, exact: Int, from: Int, 
 // `to`.
 pub spec fn is_exact(accounts: [Account], from: Unit, to: Int) -> Bool {
   every account in accounts { account.credit * to % from == 0 }
-}
-
-proof fn multiple_is_exact(accounts: [Account], from: Unit, to: Unit, multiple: Unit) {
-  require is_exact(accounts, from, to) and multiple % to == 0
-  claim is_exact(accounts, from, multiple)
 }

@@ -1,16 +1,6 @@
 // Facts about divisors, which show that credit is rounded only when it has to be. None of this is
 // compiled.
 
-pub proof fn divides_product(divisor: Int, a: Int, b: Int) {
-  require divisor > 0 and a % divisor == 0
-  claim a * b % divisor == 0
-}
-
-pub proof fn divides_on(a: Int, b: Int, c: Int) {
-  require a > 0 and b > 0 and b % a == 0 and c % b == 0
-  claim c % a == 0
-}
-
 pub proof fn remainder_keeps_divisor(a: Int, b: Int, scale: Int, divisor: Int) {
   require b != 0 and divisor > 0 and a * scale % divisor == 0 and b * scale % divisor == 0
   claim a % b * scale % divisor == 0
@@ -47,16 +37,6 @@ pub proof fn gcd_keeps_divisor(a: Int, b: Int, scale: Int, divisor: Int) {
 
   euclid_divides(a, b)
   euclid_keeps_divisor(a, b, scale, divisor)
-}
-
-pub proof fn gcd_of_remainder(a: Int, b: Int) {
-  require 0 < a <= Int.max_value()
-  claim b % a.gcd(b % a) == 0
-}
-
-pub proof fn factor_cancels(whole: Int, factor: Int, multiple: Int) {
-  require whole > 0 and factor > 0 and whole % factor == 0 and multiple % factor == 0
-  claim multiple * (whole / factor) % whole == 0
 }
 
 pub proof fn cofactor_divides(whole: Int, factor: Int, scale: Int) {

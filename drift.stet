@@ -141,8 +141,6 @@ proof fn new_account_keeps_bound(credits: [Int], unit: Int) {
     spec earlier = group.includes[..size]
     limit_applies(credits, unit, Group { includes: earlier })
     prove selected(credits + [0], group.includes) == selected(credits, earlier) + [0]
-    prove half_turns(earlier.count_of(true), size)
-      <= half_turns(group.includes.count_of(true), size + 1)
   }
 }
 
@@ -281,8 +279,6 @@ proof fn rounding_keeps_limit(before: [Int], from: Int, after: [Int], to: Int, i
     rounding_keeps_limit(before, from, after, to, swapped)
   } else {
     limit_applies(before, from, Group { includes })
-    prove (every at in 0..before.size { not includes[positions[at]] or before[at] >= 0 })
-      or every at in 0..before.size { includes[positions[at]] or before[at] < 0 }
     held_shrinks(before, from, after, to, includes)
     scale_limit(
       held(before, includes),
