@@ -1,31 +1,35 @@
 # Notes
 
 ## Open questions about the spec
-- **Is "nobody is ever a whole turn ahead or behind" meant to hold through changes too?** It can't,
-  whatever the rule for picking. Take four equal members, and suspend each one as soon as it has had
-  a turn: after three turns the last is owed 1/4 + 1/3 + 1/2 of a turn. So the promise is kept as the
-  spec's last paragraph puts it, for fixed weights from a fresh start. Through changes, credit is
-  remembered, and it doesn't grow with time.
-- **Should a removed member's debt be written off?** It isn't, so those that it's owed to aren't paid
-  until a newcomer takes it over. Add eight members of weight 1, and six times take a turn and remove
-  the member that got it. The two that stay are each owed 1.218 turns for good, since they already
-  get every turn between them. Only cancelling their credit could clear that, and then members that
-  come and go would starve those that stay. A suspension has the same effect while it lasts.
-- **Should a member's credit outlast its replacement?** It doesn't, so members that keep replacing
-  each other get their share only between them. Keep a, and let b and c replace each other on every
-  turn, all with weight 1: b gets no turns, and c gets half. With `suspend` and `resume` each gets a
-  quarter. Keeping credit for every name that was ever removed would take memory without limit, and
-  newcomers that leave with their debt would starve those that stay.
-- **Must skipping cycles after a change match the turns exactly?** It does, and so has to play them
-  out. Two members with weights of 100,000,000 and 100,000,001 take 1.5 s, and the time grows in
-  proportion to the weights. The alternative is to give each member count * weight turns and leave
-  the credits alone. That's immediate, but puts off paying back what's owed, so the counts and the
-  turns that follow could differ a little from those of `next`.
-- **Of two overdue turns, should the one that fell due first go first?** The one with more credit
-  does. Going by time would put a light member's small claim before a heavy member's large one, and
-  let suspensions push credit further. Turns are overdue only after changes.
-- **Who goes when nobody's turn is available?** That happens when suspended members hold all the
-  credit. The work still has to go somewhere, so it goes to the active member who is least ahead.
+- **Should members of a type that contains itself be saved?** They aren't: calling `save` on such a
+  rota doesn't compile, and the other calls work as before. JSON takes such a value only to a depth
+  of 256, so either saving could fail, or it could write a text that's then refused.
+
+## Decisions
+The owner has settled these.
+- **"Nobody is ever a whole turn ahead or behind" is for fixed weights from a fresh start.** It can't
+  hold through changes, whatever the rule for picking. Take four equal members, and suspend each one
+  as soon as it has had a turn: after three turns the last is owed 1/4 + 1/3 + 1/2 of a turn. Through
+  changes, credit is remembered, and it doesn't grow with time.
+- **A removed member's debt isn't written off,** so those that it's owed to aren't paid until a
+  newcomer takes it over. Add eight members of weight 1, and six times take a turn and remove the
+  member that got it. The two that stay are each owed 1.218 turns for good, since they already get
+  every turn between them. Only cancelling their credit could clear that, and then members that come
+  and go would starve those that stay. A suspension has the same effect while it lasts.
+- **A member's credit doesn't outlast its replacement,** so members that keep replacing each other
+  get their share only between them. Keep a, and let b and c replace each other on every turn, all
+  with weight 1: b gets no turns, and c gets half. With `suspend` and `resume` each gets a quarter.
+  Keeping credit for every name that was ever removed would take memory without limit, and newcomers
+  that leave with their debt would starve those that stay.
+- **Skipping cycles after a change matches the turns exactly,** and so has to play them out. Two
+  members with weights of 100,000,000 and 100,000,001 take 1.5 s, and the time grows in proportion to
+  the weights. Giving each member count * weight turns would be immediate, but would put off paying
+  back what's owed.
+- **Of two overdue turns, the one with more credit goes first.** Going by time would put a light
+  member's small claim before a heavy member's large one, and let suspensions push credit further.
+  Turns are overdue only after changes.
+- **When nobody's turn is available, the active member who is least ahead goes.** That happens when
+  suspended members hold all the credit, and the work still has to go somewhere.
 
 ## Rules that must always hold
 1. With fixed weights from a fresh start, nobody is ever a whole turn from their exact share.
@@ -41,6 +45,10 @@
 9. Whatever changes are made, credit stays within a limit that depends only on the most members that
    there have been at once.
 10. No call panics.
+11. Saving and restoring, at any point and however often, never changes who gets a turn, anybody's
+    credit, or what a later change does. What the package saved is never refused.
+12. Any text is either refused, or gives a rota that keeps every rule that holds after changes. For
+    rule 9, its members and its removed ones count as having been there at once.
 
 ## Other rules
 - Of two turns that fall due at the same time, the heavier member's goes first, and then that of the
@@ -57,3 +65,9 @@
   replaced counts as just removed.
 - A removed member's name stays in memory until it comes back or its replacement is final.
 - `skip_cycles` reports on every member, with 0 for those that aren't active.
+- A number in a save's string is decimal digits, and may have a sign or leading zeros. The version
+  goes by its value, so `1.0` is version 1, and `"1"` is of the wrong form.
+- A member in a save is read strictly: `1.0` isn't the Int 1, and a record can't have an unknown
+  field. `"replaces":null` names a member that's none, and is refused if members aren't optional.
+- A save may begin with a byte-order mark.
+- If nobody has any credit and no turn has been taken since a change, a save's denominator is 1.
