@@ -75,11 +75,12 @@ turn is taken, each `preview` does the same work on a copy of all the credits.
 `remove` takes about 6 ns for each present member. Adding back a member that wasn't the last to go
 takes about 4 ns for each one that's still out. So removing 10,000 members takes about 0.3 s.
 
-From a fresh start, `skip_cycles` is immediate, whatever the weights and the count. After a change it
-takes turns one by one until they repeat, usually for two or three cycles of the weights in lowest
-terms. That's a few milliseconds for ten members with weights in the thousands, but seconds or more
-for weights in the billions, and near the limit on weights it will never finish. Every later skip
-takes at least one such cycle too, even if the change was undone before a turn.
+From a fresh start, or if nobody has any credit, `skip_cycles` is immediate, whatever the weights and
+the count. Otherwise, after a change, it takes turns one by one until they repeat, usually for two or
+three cycles of the weights in lowest terms. That's a few milliseconds for ten members with weights in
+the thousands, but seconds or more for weights in the billions, and near the limit on weights it will
+never finish. Every later skip that starts with some credit takes at least one such cycle too, even if
+the change was undone before a turn.
 
 ## What's proved
 - With fixed weights from a fresh start, every member is always less than one turn from its exact

@@ -9,7 +9,9 @@ import ./drift {
   adding_keeps_bound, all_credits, is_bounded, max_accounts, removing_keeps_bound,
   swapping_keeps_bound,
 }
-import ./fairness { comes_from_fresh_start, fresh_start_goes_on, fresh_start_repeats }
+import ./fairness {
+  comes_from_fresh_start, fresh_start_goes_on, fresh_start_repeats, no_credit_is_fresh_start,
+}
 import ./schedule {
   State, have_room, many_turns, repeats_again, room_lasts, shares_of, state_of, total_weight,
 }
@@ -285,14 +287,16 @@ pub fn Ledger.skip_cycles(edit self, count: Int) -> List<Int> {
   if @phase == :changed { self = @prepared() }
   before = copy @accounts
 
-  // From a fresh start, a cycle ends just where it began.
-  prove if @phase == :fresh { start.after(turns) == start } by {
+  // From a fresh start, a cycle ends just where it began. It's as good as one if nobody has credit.
+  is_on_track = @phase == :fresh or have_no_credit(@accounts)
+  prove if is_on_track { start.after(turns) == start } by {
+    if @phase != :fresh { no_credit_is_fresh_start(start) }
     fresh_start_repeats(start)
     repeats_again(start, @total, count)
   }
 
   proof bound_lasts(self, turns)
-  if @phase != :fresh { cycles.skip(edit @accounts, @total, @unit, count) }
+  if not is_on_track { cycles.skip(edit @accounts, @total, @unit, count) }
   prove all_credits(@state(), credits_of(@vacated)) == credits_of(@accounts) + credits_of(@vacated)
   proof many_turns(start, turns)
   prove turns * start.rate == count * @unit

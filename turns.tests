@@ -352,6 +352,16 @@ test "from a fresh start, even the longest cycle is skipped at once" {
   expect rota == before
 }
 
+test "once nobody has any credit again, even the longest cycle is skipped at once" {
+  heavy = 1 << 62
+  var rota = rota_of([heavy, heavy - 1])
+  expect spell(edit rota, 1) == "a"
+  rota.set_weight("a", heavy - 1)
+  rota.set_weight("b", heavy)
+  expect spell(edit rota, 1) == "b" and credits(rota) == [0.0, 0.0]
+  expect rota.skip_cycles(1).values() == [heavy - 1, heavy]
+}
+
 test "skipped cycles pay back what was owed, as their turns would" {
   var rota = rota_of([1, 1, 1, 1])
   expect spell(edit rota, 1) == "a"
