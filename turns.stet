@@ -9,13 +9,15 @@ pub module
 // A panic here would take down the caller's server.
 must not panic
 
-part laws
+part laws, saving
 
+import json { Json }
 import ./accounts { Account, credits_of, have_same_terms }
 import ./drift
 import ./fairness { is_close_to_share, is_fresh, turns_match_shares, within_one_turn }
 import ./ledger { Ledger }
 import ./schedule { is_fair_pick, many_turns, one_turn }
+import ./snapshots { Present, Removed, Snapshot }
 
 // Why a call was refused. A call that's refused changes nothing.
 pub type Problem =
