@@ -26,7 +26,7 @@ spec fn selected(amounts: [Int], includes: [Bool]) -> [Int] {
 spec fn held(amounts: [Int], includes: [Bool]) -> Int { selected(amounts, includes).sum() }
 
 // The most that a group of `size` may hold, in half turns.
-spec fn half_turns(size: Int, all: Int) -> Int { 3 * size * (all - size) }
+pub spec fn half_turns(size: Int, all: Int) -> Int { 3 * size * (all - size) }
 
 spec fn is_under_limit(credits: [Int], unit: Int, includes: [Bool]) -> Bool {
   2 * held(credits, includes) <= half_turns(includes.count_of(true), credits.size) * unit
@@ -84,7 +84,7 @@ proof fn run_holds(amounts: [Int], from: Int, to: Int, is_in: Bool) {
 }
 
 // Debt is limited too, since what some accounts owe is what the others hold.
-proof fn run_is_limited(credits: [Int], unit: Int, from: Int, to: Int) {
+pub proof fn run_is_limited(credits: [Int], unit: Int, from: Int, to: Int) {
   require is_bounded(credits, unit) and 0 <= from <= to <= credits.size
 
   spec limit = half_turns(to - from, credits.size) * unit
@@ -228,6 +228,68 @@ pub proof fn swapping_keeps_bound(before: [Int], first: Int, second: Int, after:
   spec halfway = others[..second] + [before[first]] + others[second..]
   move_keeps_bound(before, first, halfway, second, unit)
   move_keeps_bound(halfway, second - 1, after, first, unit)
+}
+
+pub proof fn order_is_ignored(a: [Int], b: [Int], unit: Int) {
+  require is_permutation(a, b)
+  claim is_bounded(a, unit) == is_bounded(b, unit)
+
+  if is_bounded(a, unit) { reordering_keeps_bound([], a, b, unit) }
+  if is_bounded(b, unit) { reordering_keeps_bound([], b, a, unit) }
+}
+
+// Moves the credits into their new order one at a time. Those in `done` are already in place.
+proof fn reordering_keeps_bound(done: [Int], before: [Int], after: [Int], unit: Int) {
+  require is_bounded(done + before, unit) and is_permutation(before, after)
+  decreases after.size
+  claim is_bounded(done + after, unit)
+
+  permutation_size(before, after)
+  if after.size > 0 {
+    permutation_count_of(before, after, after[0])
+    prove before.has(after[0])
+    if before.find(after[0]) is some(at) {
+      spec moved = done + [after[0]] + before.without(at)
+      prove (done + before).without(done.size + at) == moved.without(done.size)
+      move_keeps_bound(done + before, done.size + at, moved, done.size, unit)
+      prove is_permutation(before.without(at), after.without(0))
+      reordering_keeps_bound(done + [after[0]], before.without(at), after.without(0), unit)
+      prove done + [after[0]] + after.without(0) == done + after
+    }
+  }
+}
+
+pub spec fn first_are_within_limit(credits: [Int], unit: Int, size: Int) -> Bool {
+  0 <= size <= credits.size and 2 * credits[..size].sum() <= half_turns(size, credits.size) * unit
+}
+
+// If the credits are in descending order, no group holds more than as many of the first ones.
+proof fn first_hold_most(credits: [Int], includes: [Bool]) {
+  require includes.size == credits.size and credits.sorted((a, b) => a > b)
+  claim held(credits, includes) <= credits[..includes.count_of(true)].sum()
+
+  if credits.size > 0 {
+    spec last = credits.size - 1
+    spec earlier = includes[..last].count_of(true)
+    first_hold_most(credits[..last], includes[..last])
+    held_by_last(credits, includes)
+    prove includes.count_of(true) == earlier + if includes[last] { 1 } else { 0 }
+    prove credits[..last][..earlier] == credits[..earlier]
+    prove credits[..earlier + 1].sum() == credits[..earlier].sum() + credits[earlier]
+  }
+}
+
+pub proof fn largest_credits_decide(credits: [Int], unit: Int) {
+  require unit > 0 and credits.sum() == 0 and credits.sorted((a, b) => a > b)
+  require every size in 0..=credits.size { first_are_within_limit(credits, unit, size) }
+  claim is_bounded(credits, unit)
+
+  prove every group: Group {
+    if group.includes.size == credits.size { is_under_limit(credits, unit, group.includes) }
+  } by {
+    first_hold_most(credits, group.includes)
+    prove first_are_within_limit(credits, unit, group.includes.count_of(true))
+  }
 }
 
 // Whether each credit in `after` is the one in `before`, in a new unit, or is nearer to 0.
