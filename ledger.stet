@@ -12,6 +12,7 @@ import ./drift {
 import ./fairness {
   comes_from_fresh_start, fresh_start_goes_on, fresh_start_repeats, no_credit_is_fresh_start,
 }
+import ./limit { is_within_limit }
 import ./schedule {
   State, have_room, many_turns, repeats_again, room_lasts, shares_of, state_of, total_weight,
 }
@@ -49,6 +50,42 @@ pub type Ledger {
 type Phase = changed | fresh | carrying
 
 pub fn Ledger.new() -> Ledger { Ledger {} }
+
+// Returns a ledger with these accounts, or none if their credit couldn't be kept within the limit.
+pub fn Ledger.restored(
+  take accounts: List<Account>,
+  take vacated: List<Account>,
+  unit: Unit,
+) -> Ledger? {
+  proved require accounts.sum(account => account.weight) <= Int.max_value()
+
+  if accounts.size + vacated.size > max_accounts { return none }
+  if not is_within_limit((accounts + vacated).map(account => account.credit), unit) { return none }
+
+  total = accounts.sum(account => account.active_weight())
+  full_total = accounts.sum(account => account.weight)
+
+  // A unit that suits the weights is kept, as the ledger that was saved would have kept it.
+  phase: Phase = if total == 0 or unit % total != 0 {
+    :changed
+  } else if have_no_credit(accounts) {
+    :fresh
+  } else {
+    :carrying
+  }
+
+  Ledger { accounts, vacated, total, full_total, unit, phase }
+}
+
+// The unit to save the credits in. If the next turn would drop the present one, a restored ledger
+// mustn't keep it, or large units could round their credits to different floats.
+pub fn Ledger.unit_to_save(self) -> Unit {
+  if @phase == :changed and have_no_credit(@accounts) and have_no_credit(@vacated) {
+    1
+  } else {
+    @unit
+  }
+}
 
 // How much more weight would fit.
 pub fn Ledger.room(self) -> Weight {

@@ -2,6 +2,28 @@
 
 import json { Json, RawJson }
 
+// Why a text wasn't restored. README.md says just when each applies.
+pub type RestoreProblem =
+  | not_a_save
+  | unknown_version
+  | duplicate_member
+  | negative_weight
+  | too_much_weight
+  | impossible_credit
+
+pub RestoreProblem is Shown {
+  fn text(self) -> Text {
+    match self {
+      :not_a_save => "that isn't a saved rota"
+      :unknown_version => "the save's version isn't {version}"
+      :duplicate_member => "the save names a member twice"
+      :negative_weight => "the save has a negative weight"
+      :too_much_weight => "the save's weights add up to more than an Int can hold"
+      :impossible_credit => "the save's credit is impossible"
+    }
+  }
+}
+
 // A member's credit is `credit / denominator` turns.
 pub data Snapshot<Member> {
   denominator: Int,
@@ -62,4 +84,56 @@ pub fn encode<Member: Json>(snapshot: Snapshot<Member>) -> Text {
     members,
     removed,
   })
+}
+
+// Reads a save, and checks only its version and its form.
+pub fn decode<Member: Json + Owned>(text: [u8]) -> Snapshot<Member> fails RestoreProblem {
+  document = json.decode_strict<Document>(text) catch _ {
+    fail if names_other_version(text) { :unknown_version } else { :not_a_save }
+  }
+
+  if is_other_version(document.version) { fail :unknown_version }
+
+  members = document.members.map(entry => Present<Member> {
+    member: read_member<Member>(entry.member),
+    weight: read_int(entry.weight),
+    is_suspended: entry.suspended,
+    credit: read_credit(entry.credit),
+    replaces: if entry.replaces is some(owner) { some(read_member<Member>(owner)) } else { none },
+  })
+
+  removed = document.removed.map(entry => Removed<Member> {
+    member: read_member<Member>(entry.member),
+    credit: read_credit(entry.credit),
+  })
+
+  Snapshot { denominator: read_int(document.denominator), members, removed }
+}
+
+// Another version's fields could be anything, so this takes any JSON object.
+fn names_other_version(text: [u8]) -> Bool {
+  options = json.Options { allow_duplicates: true, keep_deeper_raw: true }
+  parsed = json.parse_with(text, options) catch _ { return false }
+  fields = parsed.root().as_object() else return false
+  fields.any(field => {
+    field.name == "version"
+      and field.value.value() is :number(digits)
+      and json.Number.of(digits) is some(number)
+      and is_other_version(number)
+  })
+}
+
+fn is_other_version(number: json.Number) -> Bool {
+  number.compare(json.Number.from_int(version)) != 0
+}
+
+fn read_member<Member: Json + Owned>(raw: RawJson) -> Member fails RestoreProblem {
+  json.decode_strict<Member>(raw.text()) catch _ { fail :not_a_save }
+}
+
+fn read_int(digits: Str) -> Int fails RestoreProblem { digits.to_int() else fail :not_a_save }
+
+// A credit of more than a turn may not fit in an Int.
+fn read_credit(digits: Str) -> i128 fails RestoreProblem {
+  i128.parse(digits) catch _ { fail :not_a_save }
 }

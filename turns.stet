@@ -39,6 +39,9 @@ Problem is Shown {
   }
 }
 
+// Why `Rota.restore` refused a text.
+pub type RestoreProblem = snapshots.RestoreProblem
+
 pub type Count = Int where it >= 0
 
 pub data Status {

@@ -1,5 +1,6 @@
 // What a save holds, and how a rota carries on from one.
 
+import json
 import turns { Rota }
 
 const names: List<Text> = ["a", "b", "c"]
@@ -69,4 +70,129 @@ test "the largest numbers are saved exactly" {
       + `"credit":"-4611686018427387903"},`
       + `{"member":2,"weight":"4611686018427387903","suspended":false,`
       + `"credit":"4611686018427387903"}],"removed":[]}`
+}
+
+fn restart<Member: Key + Copy + Owned + json.Json>(edit rota: Rota<Member>) {
+  rota = Rota<Member>.restore(rota.save())
+}
+
+fn credit(rota: Rota<Text>, member: Text) -> F64? { rota.status(member)?.credit }
+
+test "a restored rota previews, skips and takes turns from where it was" {
+  var rota = Rota<Text>.restore(sample)
+  expect rota.preview(6).join("") == "baabaa"
+  expect rota.skip_cycles(3) == Map.of_pairs([("a", 15), ("b", 6)])
+  expect spell(edit rota, 6) == "baabaa"
+}
+
+test "restarting after every ten turns doesn't starve light members" {
+  var rota = rota_of([90, 9, 1]), steady = rota_of([90, 9, 1]), letters = ""
+  for _ in 0..1000 {
+    letters.add(spell(edit rota, 10))
+    restart(edit rota)
+  }
+
+  expect letters == spell(edit steady, 10_000)
+  expect names.map(name => letters.count(name)) == [9000, 900, 100]
+}
+
+test "suspensions and removed members' credit outlast a restart" {
+  var rota = rota_of([5, 3, 2])
+  expect spell(edit rota, 2) == "ab"
+  rota.suspend("c")
+  rota.remove("a")
+  rota.remove("b")
+  restart(edit rota)
+  expect rota.next() is none
+  rota.add("d", 1)
+  expect credit(rota, "d") == -0.4
+  rota.add("a", 5)
+  expect credit(rota, "a") == 0.0
+  rota.resume("c")
+  expect spell(edit rota, 8) == "acacaada"
+}
+
+test "a restart doesn't make a replacement final, and the next turn does" {
+  var rota = rota_of([5, 3, 2])
+  expect spell(edit rota, 1) == "a"
+  rota.remove("a")
+  rota.add("d", 1)
+  restart(edit rota)
+  var later = copy rota
+  rota.add("a", 5)
+  expect credit(rota, "a") == -0.5 and credit(rota, "d") == 0.0
+
+  expect spell(edit later, 1) == "b"
+  later.add("a", 5)
+  expect credit(later, "a") == 0.0 and credit(later, "d") == -1.0 / 3.0
+}
+
+test "the largest numbers are restored exactly" {
+  var rota = heaviest()
+  expect rota.next() == 1
+  restart(edit rota)
+  for member in [2, 1, 2, 1] { expect rota.next() == member }
+}
+
+test "restarted with no credit, even the longest cycle is skipped at once" {
+  var rota = heaviest()
+  for _ in 0..2 {
+    restart(edit rota)
+    expect rota.skip_cycles(1).values() == [4611686018427387904, 4611686018427387903]
+  }
+
+  // That's a fresh start, so it lasts.
+  restart(edit rota)
+  expect rota.next() == 1
+  expect rota.skip_cycles(1).values() == [4611686018427387904, 4611686018427387903]
+}
+
+test "a rota with no members, or with awkward names, is restored" {
+  var rota = rota_of([])
+  restart(edit rota)
+  expect rota.member_list() == [] and rota.next() is none
+
+  awkward: List<Text> = ["", "\"é\"\\\n"]
+  rota.add(awkward[0], 5)
+  rota.add(awkward[1], 2)
+  restart(edit rota)
+  expect rota.member_list() == awkward
+  for at in [0, 1, 0, 0, 1, 0, 0] { expect rota.next() == awkward[at] }
+}
+
+test "a save can be edited, reordered and indented" {
+  edited = json.pretty(
+    `{"removed":[],"members":[{"credit":"-2","suspended":false,"weight":"5","member":"a"},`
+      + `{"credit":"2","suspended":false,"weight":"10","member":"b"}],`
+      + `"denominator":"7","version":1}`
+  )
+  var rota = Rota<Text>.restore(edited)
+  expect spell(edit rota, 6) == "babbab"
+}
+
+// Restores the sample with one part of it replaced.
+fn edited(part: Str, replacement: Str) -> Rota<Text> {
+  expect sample.count(part) == 1
+  Rota<Text>.restore(sample.replace(part, replacement))
+}
+
+fn with_credits(a: Str, b: Str) -> Text {
+  sample.replace(`"credit":"2"`, `"credit":` + json.quote(b)).replace(`"-2"`, json.quote(a))
+}
+
+test "each kind of bad save is refused for its own reason" {
+  expect Rota<Text>.restore(sample[..sample.size - 1]) fails :not_a_save
+  expect edited(`"5"`, "5") fails :not_a_save
+  expect edited(`"5"`, `"9223372036854775808"`) fails :not_a_save
+  expect Rota<Text>.restore(`{"version":2}`) fails :unknown_version
+  expect edited(`"member":"b"`, `"member":"b","replaces":"a"`) fails :duplicate_member
+  expect edited("[]", `[{"member":"a","credit":"0"}]`) fails :duplicate_member
+  expect edited(`"weight":"2"`, `"weight":"-1"`) fails :negative_weight
+  expect edited(
+    `"2","suspended":false`,
+    `"9223372036854775803","suspended":true`,
+  ) fails :too_much_weight
+  expect edited(`"7"`, `"0"`) fails :impossible_credit
+  expect edited(`"credit":"2"`, `"credit":"3"`) fails :impossible_credit
+  expect Rota<Text>.restore(with_credits("-14", "14")) fails :impossible_credit
 }
