@@ -196,3 +196,146 @@ test "each kind of bad save is refused for its own reason" {
   expect edited(`"credit":"2"`, `"credit":"3"`) fails :impossible_credit
   expect Rota<Text>.restore(with_credits("-14", "14")) fails :impossible_credit
 }
+
+test "a text that isn't a JSON object isn't a save" {
+  text =
+    each("", "null", "[]", "2", `[{"version":2}]`, `{"version":2`, sample + "x", sample + sample)
+  expect Rota<Text>.restore(text) fails :not_a_save
+  expect Rota<Text>.restore(concat([sample[..52], [0xff], sample[53..]])) fails :not_a_save
+  expect Rota<Text>.restore("[".repeat(100_000)) fails :not_a_save
+}
+
+test "a field that's missing, unknown, repeated or null isn't a save" {
+  whole = sample.replace("[]", `[{"credit":"0","member":"c"}]`)
+  expect Rota<Text>.restore(whole) succeeds
+  field = each(
+    `"version":1`,
+    `"denominator":"7"`,
+    sample[31..sample.size - 14],
+    `"removed":[{"credit":"0","member":"c"}]`,
+    `"member":"a"`,
+    `"weight":"5"`,
+    `"suspended":false`,
+    `"credit":"2"`,
+    `"credit":"0"`,
+    `"member":"c"`,
+  )
+  (name, _) = field.cut(':')
+  without = whole.replace(field + ",", "").replace("," + field, "")
+  expect json.parse(without) succeeds
+  expect Rota<Text>.restore(without) fails :not_a_save
+  for wrong in [field + `,"note":1`, field + "," + field, name + ":null"] {
+    expect json.RawJson.read_json(whole.replace(field, wrong)) is not none
+    expect Rota<Text>.restore(whole.replace(field, wrong)) fails :not_a_save
+  }
+}
+
+test "a field of the wrong form isn't a save" {
+  expect edited(`"version":1`, `"version":"1"`) fails :not_a_save
+  expect edited(`"version":1`, `"version":"2"`) fails :not_a_save
+  expect edited(`"a"`, "1") fails :not_a_save
+  expect edited(`"a"`, `"\ud83d"`) fails :not_a_save
+  expect edited(`"a"`, `"a","replaces":null`) fails :not_a_save
+  expect edited(`"5","suspended":false`, `"5","suspended":"false"`) fails :not_a_save
+  expect edited("[]", `[{"member":"c","credit":"0","replaces":"d"}]`) fails :not_a_save
+}
+
+test "a number has to be whole, in a string, and fit" {
+  number = each(`"7"`, `"5"`, `"-2"`)
+  wrong = each("7", `""`, `"-"`, `"7.0"`, `"1e1"`, `" 7"`, `"0x7"`, `"1_0"`)
+  expect edited(number, wrong) fails :not_a_save
+  expect edited(`"7"`, `"9223372036854775808"`) fails :not_a_save
+  expect edited(`"-2"`, `"170141183460469231731687303715884105728"`) fails :not_a_save
+}
+
+test "another version is reported whatever the other fields are" {
+  version = each("2", "0", "-1", "1.5", "1e400", "99999999999999999999")
+  deep = "[".repeat(20_000) + "]".repeat(20_000)
+  others = each(`"members":7`, `"x":1,"x":2`, `"x":"\ud83d"`, `"x":` + deep)
+  expect Rota<Text>.restore("\{{others},\"version\":{version}\}") fails :unknown_version
+  expect edited(`"version":1`, `"version":` + version) fails :unknown_version
+}
+
+test "other spellings of the same save are accepted" {
+  expect edited(`"version":1`, `"version":1.0`).save() == sample
+  expect edited(`"5"`, `"+05"`).save() == sample
+  expect edited(`"a"`, `"\u0061"`).save() == sample
+  expect Rota<Text>.restore(concat([[0xef, 0xbb, 0xbf], sample, "\r\n"])).save() == sample
+}
+
+test "a member can't be named twice in any two places" {
+  whole = sample
+    .replace(`"a"`, `"a","replaces":"c"`)
+    .replace(`"b"`, `"b","replaces":"d"`)
+    .replace("[]", `[{"member":"e","credit":"0"},{"member":"f","credit":"0"}]`)
+  first = each(`"a"`, `"b"`, `"c"`, `"d"`, `"e"`, `"f"`)
+  second = each(`"a"`, `"b"`, `"c"`, `"d"`, `"e"`, `"f"`)
+  if first == second {
+    expect Rota<Text>.restore(whole) succeeds
+  } else {
+    expect Rota<Text>.restore(whole.replace(first, second)) fails :duplicate_member
+  }
+}
+
+test "credit may reach its limit, in any denominator that fits" {
+  expect credit(Rota<Text>.restore(with_credits("-10", "10")), "b") == 10.0 / 7.0
+  expect Rota<Text>.restore(with_credits("-11", "11")) fails :impossible_credit
+  expect edited(`"7"`, `"-7"`) fails :impossible_credit
+
+  // These credits are a turn and a half, and don't fit in an Int.
+  widest = with_credits("-13835058055282163709", "13835058055282163709")
+    .replace(`"7"`, `"9223372036854775806"`)
+  var rota = Rota<Text>.restore(widest)
+  expect rota.save() == widest
+
+  // a earns 5/7 on each turn, so it's ahead until it has missed three.
+  expect spell(edit rota, 4) == "bbba"
+}
+
+test "removed members count toward the sum of the credits, and toward their limit" {
+  expect edited("[]", `[{"member":"c","credit":"1"}]`) fails :impossible_credit
+  text = with_credits("-14", "13").replace("[]", `[{"member":"c","credit":"1"}]`)
+  expect Rota<Text>.restore(text).save() == text
+}
+
+// Checks that these members outlast a restart as the one that stays, the one that's removed, the
+// one that's replaced and the newcomer, in each rotation of those parts.
+fn expect_restored<Member: Key + Copy + Owned + json.Json>(members: [Member]) {
+  for first in 0..4 {
+    cast = List.filled_by(4, at => copy members[(first + at) % 4])
+    var rota = Rota<Member>.new()
+    for at in 0..3 { rota.add(cast[at], 1 + at) }
+    _ = rota.next()
+    rota.remove(cast[1])
+    rota.remove(cast[2])
+    rota.add(cast[3], 4)
+    var restored = Rota<Member>.restore(rota.save())
+    expect restored.member_list() == rota.member_list()
+    for at in [2, 1] {
+      rota.add(cast[at], 1)
+      restored.add(cast[at], 1)
+    }
+
+    for member in cast { expect restored.status(member) == rota.status(member) }
+  }
+}
+
+data Backend<Port> { host: Text, port: Port? }
+type Shift = day | night | on_call(Int)
+
+Backend<Port: json.Json> is json.Json
+Shift is json.Json
+
+test "members can be anything that JSON can hold" {
+  expect_restored<Int>([Int.min_value(), 0, (1 << 53) + 1, Int.max_value()])
+  expect_restored<Int?>([none, 0, 1, 2])
+  expect_restored<(Text, Bool)>([("a", true), ("a", false), ("", true), ("\u{0}", true)])
+  expect_restored<List<u8>>([[], [0], [255], [0, 0]])
+  expect_restored<Shift>([:day, :night, :on_call(1), :on_call(2)])
+  expect_restored<Backend<u16>>([
+    Backend { host: "a", port: none },
+    Backend { host: "a", port: 1 },
+    Backend { host: "a", port: 2 },
+    Backend { host: "b", port: 1 },
+  ])
+}
