@@ -14,6 +14,7 @@ type Step =
   | resume(Id)
   | next(Few)
   | skip(Few)
+  | restart
 
 // Every total from 1 to 30 divides this, so the model's shares are exact.
 const whole_turn = 2_329_089_562_800
@@ -109,6 +110,7 @@ fn apply(edit rota: Rota<Int>, edit model: Model, step: Step) {
 
       expect rota.skip_cycles(count) == counts
     }
+    :restart => rota = Rota<Int>.restore(rota.save())
   }
 }
 
