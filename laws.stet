@@ -231,3 +231,32 @@ fn turns_from_fresh_start(weights: [Count], count: Size) -> List<Int> {
   proof many_turns(start, count)
   take_turns(edit rota, count)
 }
+
+// Saves a rota and restores it, apart from writing and reading the JSON.
+fn restarted(rota: Rota<Int>) -> Rota<Int> {
+  // What's saved is never refused.
+  claim succeeds
+
+  // The same members are there or removed, in the same order, and with the same replacements.
+  claim if succeeds {
+    result.members.keys() == rota.members.keys()
+      and result.departed.keys() == rota.departed.keys()
+      and every owner: Int { result.stand_ins.get(owner) == rota.stand_ins.get(owner) }
+  }
+
+  // Nobody's weight, suspension or credit has changed.
+  claim if succeeds {
+    result.ledger.accounts == rota.ledger.accounts
+      and result.left_behind() == rota.left_behind()
+      and (result.ledger.unit == rota.ledger.unit or rota.is_fresh())
+  }
+
+  snapshot = rota.snapshot()
+  prove snapshot.credits() == credits_of(rota.ledger.accounts) + rota.left_behind()
+  prove snapshot.members.map(present => present.weight)
+    == rota.ledger.accounts.map(account => account.weight)
+  prove snapshot.has_no_name_twice()
+  prove snapshot.has_valid_weights()
+  prove snapshot.has_possible_credit()
+  rota_from(snapshot)
+}

@@ -58,12 +58,30 @@ pub fn Ledger.restored(
   unit: Unit,
 ) -> Ledger? {
   proved require accounts.sum(account => account.weight) <= Int.max_value()
+  spec credits = credits_of(old accounts) + credits_of(old vacated)
+  claim (result is not none) == (credits.size <= max_accounts and is_bounded(credits, unit))
+  claim if result is some(ledger) {
+    ledger.accounts == old accounts
+      and ledger.vacated == old vacated
+      and ledger.unit == unit
+      and ledger.is_prepared() == (ledger.total > 0 and unit % ledger.total == 0)
+  }
 
   if accounts.size + vacated.size > max_accounts { return none }
-  if not is_within_limit((accounts + vacated).map(account => account.credit), unit) { return none }
+  all = (accounts + vacated).map(account => account.credit)
+  prove limit.exact(all) == credits
+  if not is_within_limit(all, unit) { return none }
+  prove credits.sum() == 0
+  prove credit_sum(accounts) + credit_sum(vacated) == 0
 
-  total = accounts.sum(account => account.active_weight())
-  full_total = accounts.sum(account => account.weight)
+  var total: Weight = 0, full_total: Weight = 0
+  for at, account in accounts {
+    invariant total == active_sum(accounts[..at]) and total <= full_total
+    invariant full_total == accounts[..at].sum(done => done.weight)
+
+    total += account.active_weight()
+    full_total += account.weight
+  }
 
   // A unit that suits the weights is kept, as the ledger that was saved would have kept it.
   phase: Phase = if total == 0 or unit % total != 0 {
@@ -74,12 +92,23 @@ pub fn Ledger.restored(
     :carrying
   }
 
+  prove if phase == :fresh { comes_from_fresh_start(state_of(accounts, total, unit)) } by {
+    prove total_weight(shares_of(accounts)) == total
+    no_credit_is_fresh_start(state_of(accounts, total, unit))
+  }
+
   Ledger { accounts, vacated, total, full_total, unit, phase }
 }
 
 // The unit to save the credits in. If the next turn would drop the present one, a restored ledger
 // mustn't keep it, or large units could round their credits to different floats.
 pub fn Ledger.unit_to_save(self) -> Unit {
+  spec credits = credits_of(@accounts) + credits_of(@vacated)
+  claim result == @unit or every credit in credits { credit == 0 }
+  claim is_bounded(credits, result) by {
+    if result != @unit { drift.no_credit_is_bounded(credits, result) }
+  }
+
   if @phase == :changed and have_no_credit(@accounts) and have_no_credit(@vacated) {
     1
   } else {

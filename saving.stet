@@ -13,6 +13,8 @@ pub fn Rota.restore<Member: Key + Copy + Owned + Json>(text: [u8]) -> Rota<Membe
 }
 
 fn Rota.snapshot(self) -> Snapshot<Member> {
+  claim @is_shown_by(result) and result.denominator == @ledger.unit_to_save()
+
   var members = List.filled_by(@members.size, at => Present<Member> {
     member: @members.key_at(at),
     weight: @ledger.accounts[at].weight,
@@ -22,6 +24,13 @@ fn Rota.snapshot(self) -> Snapshot<Member> {
   })
 
   for owner, newcomer in @stand_ins {
+    invariant members.size == @members.size and every at, present in members {
+      @has_terms_of(at, present) and every other: Member {
+        (present.replaces == some(other))
+          == (not _rest.has(other) and @stand_ins.get(other) == some(present.member))
+      }
+    }
+
     at = @members.position(newcomer) else panic("a stand-in is a member")
     members[at].replaces = some(owner)
   }
@@ -36,16 +45,47 @@ fn Rota.snapshot(self) -> Snapshot<Member> {
 
 fn rota_from<Member: Key + Copy + Owned>(snapshot: Snapshot<Member>) -> Rota<Member>
     fails RestoreProblem {
+  claim if succeeds {
+    result.is_shown_by(snapshot) and result.ledger.unit == snapshot.denominator
+  }
+
+  claim succeeds
+    == (snapshot.has_no_name_twice()
+      and snapshot.has_valid_weights()
+      and snapshot.has_possible_credit())
+  claim if fails :duplicate_member { not snapshot.has_no_name_twice() }
+
   var members = Set<Member>(), departed = Set<Member>(), stand_ins = Map<Member, Member>()
-  for present in snapshot.members {
+  for at, present in snapshot.members {
+    invariant members.size == at
+    invariant every done in 0..at { members.key_at(done) == snapshot.members[done].member }
+
     if not members.add(present.member) { fail :duplicate_member }
   }
 
-  for gone in snapshot.removed {
+  for at, gone in snapshot.removed {
+    invariant departed.size == at
+    invariant every done in 0..at { departed.key_at(done) == snapshot.removed[done].member }
+    invariant every member: Member { not (members.has(member) and departed.has(member)) }
+
     if members.has(gone.member) or not departed.add(gone.member) { fail :duplicate_member }
   }
 
-  for present in snapshot.members {
+  for at, present in snapshot.members {
+    invariant every other: Member {
+      if stand_ins.get(other) is some(newcomer) {
+        members.position(newcomer) is some(done)
+          and done < at
+          and snapshot.members[done].replaces == some(other)
+          and not members.has(other)
+          and not departed.has(other)
+      }
+    }
+
+    invariant every done in snapshot.members[..at] {
+      if done.replaces is some(other) { stand_ins.get(other) == some(done.member) }
+    }
+
     owner = present.replaces else continue
     if members.has(owner) or departed.has(owner) or stand_ins.has(owner) { fail :duplicate_member }
     stand_ins[owner] = present.member
@@ -55,8 +95,21 @@ fn rota_from<Member: Key + Copy + Owned>(snapshot: Snapshot<Member>) -> Rota<Mem
 }
 
 fn ledger_from<Member>(snapshot: Snapshot<Member>) -> Ledger fails RestoreProblem {
+  claim succeeds == (snapshot.has_valid_weights() and snapshot.has_possible_credit())
+  claim if succeeds {
+    result.unit == snapshot.denominator
+      and result.accounts.size == snapshot.members.size
+      and (every at, present in snapshot.members { present.is_for(result.accounts[at]) })
+      and credits_of(result.vacated) == snapshot.removed.map(gone => gone.credit)
+  }
+
   var accounts = List<Account>(), room = Int.max_value()
-  for present in snapshot.members {
+  for at, present in snapshot.members {
+    invariant accounts.size == at
+    invariant every done in 0..at { snapshot.members[done].is_for(accounts[done]) }
+    invariant room == Int.max_value() - accounts.sum(account => account.weight) and room >= 0
+    invariant room == Int.max_value() - snapshot.members[..at].sum(done => done.weight)
+
     if present.weight < 0 { fail :negative_weight }
     if present.weight > room { fail :too_much_weight }
     room -= present.weight
@@ -69,5 +122,27 @@ fn ledger_from<Member>(snapshot: Snapshot<Member>) -> Ledger fails RestoreProble
 
   if snapshot.denominator <= 0 { fail :impossible_credit }
   vacated = snapshot.removed.map(gone => Account { weight: 0, credit: gone.credit })
+  prove credits_of(accounts) + credits_of(vacated) == snapshot.credits()
   Ledger.restored(accounts, vacated, snapshot.denominator) else fail :impossible_credit
+}
+
+// Whether a snapshot has just this rota's members, removed members and replacements, in their order
+// and with their terms and credit.
+spec fn Rota.is_shown_by(self, snapshot: Snapshot<Member>) -> Bool {
+  snapshot.members.size == @members.size
+    and snapshot.removed.size == @departed.size
+    and (every at, present in snapshot.members {
+      @has_terms_of(at, present) and every owner: Member {
+        (present.replaces == some(owner)) == (@stand_ins.get(owner) == some(present.member))
+      }
+    })
+    and every at, gone in snapshot.removed {
+      gone.member == @departed.key_at(at) and gone.credit == @ledger.vacated[at].credit
+    }
+}
+
+spec fn Rota.has_terms_of(self, at: Int, present: Present<Member>) -> Bool {
+  0 <= at < @members.size
+    and present.member == @members.key_at(at)
+    and present.is_for(@ledger.accounts[at])
 }

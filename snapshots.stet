@@ -1,6 +1,8 @@
 // What a save holds, and how that's written as JSON. README.md gives the format.
 
 import json { Json, RawJson }
+import ./accounts { Account }
+import ./drift { is_bounded, max_accounts }
 
 // Why a text wasn't restored. README.md says just when each applies.
 pub type RestoreProblem =
@@ -136,4 +138,41 @@ fn read_int(digits: Str) -> Int fails RestoreProblem { digits.to_int() else fail
 // A credit of more than a turn may not fit in an Int.
 fn read_credit(digits: Str) -> i128 fails RestoreProblem {
   i128.parse(digits) catch _ { fail :not_a_save }
+}
+
+// What a snapshot needs to be restored. These are only for claims, and are never compiled.
+
+pub spec fn Snapshot.has_no_name_twice<Member: Key>(self) -> Bool {
+  (every i, first in @members {
+    every j, second in @members {
+      first.replaces != some(second.member)
+        and (i == j or first.member != second.member)
+        and (i == j or first.replaces is none or first.replaces != second.replaces)
+    }
+  })
+    and (every i, first in @removed {
+      every j, second in @removed { i == j or first.member != second.member }
+    })
+    and every gone in @removed {
+      every present in @members {
+        present.member != gone.member and present.replaces != some(gone.member)
+      }
+    }
+}
+
+pub spec fn Snapshot.has_valid_weights(self) -> Bool {
+  (every present in @members { present.weight >= 0 })
+    and @members.sum(present => present.weight) <= Int.max_value()
+}
+
+pub spec fn Snapshot.has_possible_credit(self) -> Bool {
+  @denominator > 0 and @credits().size <= max_accounts and is_bounded(@credits(), @denominator)
+}
+
+pub spec fn Snapshot.credits(self) -> [Int] {
+  @members.map(present => present.credit) + @removed.map(gone => gone.credit)
+}
+
+pub spec fn Present.is_for(self, account: Account) -> Bool {
+  @weight == account.weight and @is_suspended == account.is_suspended and @credit == account.credit
 }
