@@ -53,7 +53,13 @@ fn rota_from<Member: Key + Copy + Owned>(snapshot: Snapshot<Member>) -> Rota<Mem
     == (snapshot.has_no_name_twice()
       and snapshot.has_valid_weights()
       and snapshot.has_possible_credit())
+
+  // The reason that's given is one that applies.
   claim if fails :duplicate_member { not snapshot.has_no_name_twice() }
+  claim if fails :negative_weight { snapshot.has_negative_weight() }
+  claim if fails :too_much_weight { snapshot.has_too_much_weight() }
+  claim if fails :impossible_credit { not snapshot.has_possible_credit() }
+  claim not (fails :not_a_save) and not (fails :unknown_version)
 
   var members = Set<Member>(), departed = Set<Member>(), stand_ins = Map<Member, Member>()
   for at, present in snapshot.members {
@@ -103,6 +109,7 @@ fn ledger_from<Member>(snapshot: Snapshot<Member>) -> Ledger fails RestoreProble
       and credits_of(result.vacated) == snapshot.removed.map(gone => gone.credit)
   }
 
+  if snapshot.members.any(present => present.weight < 0) { fail :negative_weight }
   var accounts = List<Account>(), room = Int.max_value()
   for at, present in snapshot.members {
     invariant accounts.size == at
@@ -110,7 +117,6 @@ fn ledger_from<Member>(snapshot: Snapshot<Member>) -> Ledger fails RestoreProble
     invariant room == Int.max_value() - accounts.sum(account => account.weight) and room >= 0
     invariant room == Int.max_value() - snapshot.members[..at].sum(done => done.weight)
 
-    if present.weight < 0 { fail :negative_weight }
     if present.weight > room { fail :too_much_weight }
     room -= present.weight
     accounts.push(Account {

@@ -161,8 +161,15 @@ pub spec fn Snapshot.has_no_name_twice<Member: Key>(self) -> Bool {
 }
 
 pub spec fn Snapshot.has_valid_weights(self) -> Bool {
-  (every present in @members { present.weight >= 0 })
-    and @members.sum(present => present.weight) <= Int.max_value()
+  not @has_negative_weight() and not @has_too_much_weight()
+}
+
+pub spec fn Snapshot.has_negative_weight(self) -> Bool {
+  any present in @members { present.weight < 0 }
+}
+
+pub spec fn Snapshot.has_too_much_weight(self) -> Bool {
+  @members.sum(present => present.weight) > Int.max_value()
 }
 
 pub spec fn Snapshot.has_possible_credit(self) -> Bool {

@@ -277,6 +277,13 @@ test "a member can't be named twice in any two places" {
   }
 }
 
+test "weights aren't called too heavy if a negative one brings their sum back" {
+  heavy = `{"member":"c","weight":"9223372036854775807","suspended":false,"credit":"0"},`
+  text =
+    sample.replace(`"members":[`, `"members":[` + heavy).replace(`"weight":"2"`, `"weight":"-9"`)
+  expect Rota<Text>.restore(text) fails :negative_weight
+}
+
 test "credit may reach its limit, in any denominator that fits" {
   expect credit(Rota<Text>.restore(with_credits("-10", "10")), "b") == 10.0 / 7.0
   expect Rota<Text>.restore(with_credits("-11", "11")) fails :impossible_credit
