@@ -251,6 +251,8 @@ fn restarted(rota: Rota<Int>) -> Rota<Int> {
       and (result.ledger.unit == rota.ledger.unit or rota.is_fresh())
   }
 
+  claim if succeeds { rota.ledger.is_restored_as(result.ledger) }
+
   snapshot = rota.snapshot()
   prove snapshot.credits() == credits_of(rota.ledger.accounts) + rota.left_behind()
   prove snapshot.members.map(present => present.weight)
@@ -259,4 +261,31 @@ fn restarted(rota: Rota<Int>) -> Rota<Int> {
   prove snapshot.has_valid_weights()
   prove snapshot.has_possible_credit()
   rota_from(snapshot)
+}
+
+// A restart never changes who gets the turns that follow, or the credit that they leave.
+fn restart_keeps_turns(rota: Rota<Int>, count: Size) -> Bool {
+  claim succeeds and result
+
+  var steady = copy rota, restored = restarted(rota)
+  prove if rota.cycle_length() > 0 {
+    restored.ledger.prepared().state() == rota.ledger.prepared().state()
+  } by {
+    ledger.restoring_keeps_start(rota.ledger, restored.ledger)
+  }
+
+  prove restored.cycle_length() == rota.cycle_length()
+  turns = take_turns(edit restored, count)
+  expected = take_turns(edit steady, count)
+  prove turns.size == expected.size
+  prove every turn in 0..turns.size {
+    restored.members.position(turns[turn]) == steady.members.position(expected[turn])
+  }
+
+  prove every turn in 0..turns.size { turns[turn] == expected[turn] }
+  prove turns == expected
+  prove turns.size == 0 or restored.ledger.state() == steady.ledger.state()
+  turns == expected
+    and (turns.is_empty() or restored.ledger.unit == steady.ledger.unit)
+    and restored.ledger.accounts == steady.ledger.accounts
 }

@@ -22,7 +22,7 @@ pub type Ledger {
   pub readonly accounts: List<Account> = [],
 
   // The accounts of members that were removed and haven't been replaced, with the latest last. Only
-  // their credit matters. They're kept apart so that a turn doesn't have to look at them.
+  // their credit is kept, as in a save. They're apart so that a turn doesn't have to look at them.
   pub readonly vacated: List<Account> = [],
 
   // The sum of the active weights.
@@ -36,6 +36,7 @@ pub type Ledger {
   phase: Phase = :changed,
 }
   claim @accounts.size + @vacated.size <= max_accounts
+  claim have_no_terms(@vacated)
   claim @total == active_sum(@accounts)
   claim @full_total == @accounts.sum(account => account.weight)
   claim credit_sum(@accounts) + credit_sum(@vacated) == 0
@@ -58,6 +59,7 @@ pub fn Ledger.restored(
   unit: Unit,
 ) -> Ledger? {
   proved require accounts.sum(account => account.weight) <= Int.max_value()
+  proved require have_no_terms(vacated)
   spec credits = credits_of(old accounts) + credits_of(old vacated)
   claim (result is not none) == (credits.size <= max_accounts and is_bounded(credits, unit))
   claim if result is some(ledger) {
@@ -190,17 +192,17 @@ pub fn Ledger.swap_credit(edit self, first: Size, second: Size) {
   )
 }
 
-// Sets an account aside for a later `add`, credit and all. Cancelling its credit against the
+// Closes an account, and sets its credit aside for a later `add`. Cancelling that against the
 // others' would let members that come and go take turns from those that stay.
 pub fn Ledger.remove(edit self, at: Size) {
   require at < @accounts.size
   claim @unit == old @unit and @accounts == (old @accounts).without(at)
-  claim @vacated == old @vacated + [(old @accounts)[at]]
+  claim @vacated == old @vacated + [Account { weight: 0, credit: (old @accounts)[at].credit }]
 
   account = @accounts.remove(at)
   @total -= account.active_weight()
   @full_total -= account.weight
-  @vacated.push(account)
+  @vacated.push(Account { weight: 0, credit: account.credit })
   @phase = :changed
   proof removing_keeps_bound(
     credits_of(old @accounts),
@@ -381,11 +383,37 @@ pub fn Ledger.skip_cycles(edit self, count: Int) -> List<Int> {
   List.filled_by(before.size, at => cycles.turns_had(before[at], @accounts[at], @unit, count))
 }
 
+spec fn have_no_terms(accounts: [Account]) -> Bool {
+  every account in accounts { account.weight == 0 and not account.is_suspended }
+}
+
 pub spec fn Ledger.all_accounts(self) -> [Account] { @accounts + @vacated }
 
 pub spec fn Ledger.state(self) -> State { state_of(@accounts, @total, @unit) }
 
 pub spec fn Ledger.is_prepared(self) -> Bool { @phase != :changed }
+
+// Whether `restored` is what saving and restoring this ledger gives.
+pub spec fn Ledger.is_restored_as(self, restored: Ledger) -> Bool {
+  restored.accounts == @accounts
+    and credits_of(restored.vacated) == credits_of(@vacated)
+    and restored.unit == @unit_to_save()
+    and restored.is_prepared() == (restored.total > 0 and restored.unit % restored.total == 0)
+}
+
+// The next turn starts from the same credits in the same unit, even if it has to round them.
+pub proof fn restoring_keeps_start(saved: Ledger, restored: Ledger) {
+  require saved.is_restored_as(restored) and saved.total > 0
+  claim restored.prepared().state() == saved.prepared().state()
+  claim restored.prepared().vacated == saved.prepared().vacated
+
+  prove restored.vacated == saved.vacated
+  prove restored.total == saved.total
+
+  if not saved.is_prepared() and not restored.is_prepared() and restored.unit == saved.unit {
+    prove restored == saved
+  }
+}
 
 proof fn bound_lasts(ledger: Ledger, turns: Int) {
   require ledger.is_prepared() and turns >= 0

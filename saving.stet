@@ -46,7 +46,10 @@ fn Rota.snapshot(self) -> Snapshot<Member> {
 fn rota_from<Member: Key + Copy + Owned>(snapshot: Snapshot<Member>) -> Rota<Member>
     fails RestoreProblem {
   claim if succeeds {
-    result.is_shown_by(snapshot) and result.ledger.unit == snapshot.denominator
+    result.is_shown_by(snapshot)
+      and result.ledger.unit == snapshot.denominator
+      and result.ledger.is_prepared()
+        == (result.ledger.total > 0 and result.ledger.unit % result.ledger.total == 0)
   }
 
   claim succeeds
