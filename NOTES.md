@@ -70,4 +70,5 @@ The owner has settled these.
 - A member in a save is read strictly: `1.0` isn't the Int 1, and a record can't have an unknown
   field. `"replaces":null` names a member that's none, and is refused if members aren't optional.
 - A save may begin with a byte-order mark.
+- A text of 1 GiB or more whose fields aren't version 1's is `:not_a_save`, whatever its version.
 - If nobody has any credit and no turn has been taken since a change, a save's denominator is 1.

@@ -1,7 +1,7 @@
 # turns
 Hands out turns among weighted members, smoothly interleaved. With weights of 5 and 2, the turns go
 `a b a a b a a`, and nobody is ever a whole turn ahead or behind. You can suspend members, change
-their weights, preview the coming turns and skip whole cycles.
+their weights, preview the coming turns, skip whole cycles, and save a rota to carry on from later.
 
 Add it to your project with `stet add PATH/TO/turns lib/turns`, and then:
 
@@ -33,9 +33,11 @@ Map's key. A Rota is an ordinary value, so tasks that share one should keep it i
 | `skip_cycles(count)` | Takes that many cycles of turns, and returns how many each member got. |
 | `cycle_length()` | The turns in a cycle, which is the sum of the active weights. |
 | `status(member)`, `member_list()` | A member's weight, suspension and credit, and who the members are. |
+| `save()`, `Rota<Member>.restore(text)` | Returns the rota as JSON text, and makes a rota from that. |
 
 A call fails with a `Problem`, and changes nothing, if a member is unknown or added twice, a weight is
-negative, or the weights or the skipped turns add up to more than an Int holds.
+negative, or the weights or the skipped turns add up to more than an Int holds. `restore` has its own
+reasons, which are below.
 
 ## How it picks
 A member is *active* if it has some weight and isn't suspended. Its *credit* is its exact share of
@@ -62,6 +64,77 @@ Credit is an exact fraction while it has a common denominator that's a multiple 
 and fits in an Int. Otherwise the first turn after a change rounds each credit toward 0, by less than
 n / 2^62 of a turn.
 
+## Saving and restoring
+A job that starts fresh on each run would starve its light members. This one, which is demo/job.stet,
+carries on from its last run. The package doesn't store the text, so if runs can overlap, have them
+take a lock.
+
+```stet
+import io
+import lib/turns { Rota }
+
+fn restore_or_start() -> Rota<Text> {
+  saved = io.read("rota.json") catch e {
+    if e.reason is not :missing { fail e }
+    var fresh = Rota<Text>.new()
+    fresh.add("a", 90)
+    fresh.add("b", 9)
+    fresh.add("c", 1)
+    return fresh
+  }
+
+  // A save that's refused stops the job, so that it isn't overwritten before it can be mended.
+  Rota<Text>.restore(saved)
+}
+
+fn main() {
+  var rota = restore_or_start()
+  for _ in 0..10 { Console.print(rota.next() else "nobody") }
+  io.save("rota.json", rota.save())
+}
+```
+
+`save` never fails, and changes nothing. The restored rota answers every later call as the saved one
+would have, ties and rounding included. Only these two calls need members that are `Json`, and they
+have to read back as they were written. A member's type can't contain itself.
+
+This is a save of a with weight 5 and b with weight 2, after one turn. It's written on one line, but
+white space and the order of fields don't matter.
+
+```json
+{"version":1,"denominator":"7","members":[
+  {"member":"a","weight":"5","suspended":false,"credit":"-2"},
+  {"member":"b","weight":"2","suspended":false,"credit":"2"}],"removed":[]}
+```
+
+- A member's credit is exactly `credit` / `denominator` turns. Nothing is rounded.
+- Weights, credits and the denominator are whole numbers in strings, since many stores read JSON
+  numbers as floats. A credit has to fit in an i128, and the others in an Int. A member is written as
+  its own JSON, so such a store could still round one that's a number beyond 2^53.
+- `members` is in the order they were added.
+- `removed` has a `member` and a `credit` for each removed member whose credit is still kept, with the
+  latest last.
+- A newcomer whose replacement isn't final yet also has `replaces`, naming the member whose credit it
+  holds.
+
+You can edit a save by hand. `restore` takes text or bytes, and fails with a `RestoreProblem` for just
+these reasons. If several apply it gives one of them, but another version always comes first.
+
+| Reason | When |
+|-|-|
+| `:not_a_save` | It isn't JSON, a field is missing, unknown, repeated or of the wrong form, or a number doesn't fit. |
+| `:unknown_version` | Its version is a number other than 1, whatever its other fields are. |
+| `:duplicate_member` | A member is named twice, counting `removed` and `replaces`. |
+| `:negative_weight` | A weight is negative. |
+| `:too_much_weight` | The weights, suspended ones included, add up to more than an Int holds. |
+| `:impossible_credit` | The denominator isn't positive, or the credits fail the test below. |
+
+Take all n credits, those in `removed` included. They have to add up to 0, and for each k from 1 to n,
+the k largest have to add up to at most 1.5 * k * (n - k) * `denominator`. So of two members, neither
+may be more than 1.5 turns from its share. It isn't enough to test each credit alone, since later
+turns could push one of two large credits past the limit. No rota has more than 2^32 credits, so more
+than that fail too.
+
 ## What it costs
 A turn looks at every present member: about 40 ns for 10 members, and 4 µs for 1,000.
 
@@ -80,7 +153,9 @@ the count. Otherwise, after a change, it takes turns one by one until they repea
 three cycles of the weights in lowest terms. That's a few milliseconds for ten members with weights in
 the thousands, but seconds or more for weights in the billions, and near the limit on weights it will
 never finish. Every later skip that starts with some credit takes at least one such cycle too, even if
-the change was undone before a turn.
+the change was undone before a turn. For this, restoring a rota that has some credit counts as a change.
+
+Saving and restoring 100,000 members, with 50,000 removed ones, takes about 0.2 s in all.
 
 ## What's proved
 - With fixed weights from a fresh start, every member is always less than one turn from its exact
@@ -106,14 +181,21 @@ the change was undone before a turn.
 - Whatever changes are made, nobody's credit passes 1.5 * (n - 1) turns either way. A member that
   replaces another starts from that one's credit, so the limit is on their turns together. It doesn't
   stop one that's replaced again and again from going short.
-- A call is refused only for the reasons above, and then changes nothing.
+- A change or a skip is refused only for the reasons above, and then changes nothing.
+- Any text is either refused, or gives a rota that keeps all of these rules that hold after changes.
+  For the limit on credit, n starts as the number of credits in the save.
+- Once a save's JSON has been read, it's refused just when one of the last four reasons applies, and
+  the reason that's given is one that does. Otherwise the rota has just what the save says.
+- What a rota puts in a save is never refused for those reasons. It gives the same members, weights,
+  suspensions, credits, removed members and replacements, and the same turns follow. Writing it as
+  JSON and reading that back are only tested.
 - `status` reports the weight, suspension and credit that the rota holds, with the credit as a float.
 - No call panics. That leaves out running out of memory, or of the 2^32 - 1 members that a Set holds.
   The count for `preview` or `skip_cycles` can't be negative, which is checked where you call them,
   at run time if need be. So test a count that comes from outside first, as with `Size.of(count)`.
 
 laws.stet states the promises that take several calls, for members that are Ints. The rest are claims
-on the methods in turns.stet and ledger.stet, which are proved here for Ints and Texts, and the line
+in turns.stet, saving.stet and ledger.stet, which are proved here for Ints and Texts, and the line
 `must not panic` in turns.stet. Nothing is proved about how long a call takes.
 
 ## What's only tested
@@ -123,7 +205,11 @@ on the methods in turns.stet and ledger.stet, which are proved here for Ints and
   so far could decide between two members.
 - That removed members don't slow down a turn, unless it's the first after a change.
 - Which `Problem` a refused call fails with.
+- The JSON of a save: that it has the format above, that it reads back, and which texts are refused as
+  `:not_a_save` or `:unknown_version`.
+- That changes after a restart, and the turns after those, go exactly as they would have without it.
 
 tests/model.tests compares every call with a plain model, for small weights. tests/exact.tests
 compares picks, previews, credit and refusals with one that keeps fractions of any size, for up to 32
-members and weights up to the limit. The times above were measured by hand.
+members and weights up to the limit. tests/restarts.tests compares a rota that's restarted with one
+that isn't. test/large.stet times a large save, and the other times above were measured by hand.
