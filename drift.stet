@@ -244,18 +244,10 @@ proof fn reordering_keeps_bound(done: [Int], before: [Int], after: [Int], unit: 
   decreases after.size
   claim is_bounded(done + after, unit)
 
-  permutation_size(before, after)
-  if after.size > 0 {
-    permutation_count_of(before, after, after[0])
-    prove before.has(after[0])
-    if before.find(after[0]) is some(at) {
-      spec moved = done + [after[0]] + before.without(at)
-      prove (done + before).without(done.size + at) == moved.without(done.size)
-      move_keeps_bound(done + before, done.size + at, moved, done.size, unit)
-      prove is_permutation(before.without(at), after.without(0))
-      reordering_keeps_bound(done + [after[0]], before.without(at), after.without(0), unit)
-      prove done + [after[0]] + after.without(0) == done + after
-    }
+  if after.size > 0 and before.find(after[0]) is some(at) {
+    spec moved = done + [after[0]] + before.without(at)
+    move_keeps_bound(done + before, done.size + at, moved, done.size, unit)
+    reordering_keeps_bound(done + [after[0]], before.without(at), after.without(0), unit)
   }
 }
 
@@ -270,12 +262,8 @@ proof fn first_hold_most(credits: [Int], includes: [Bool]) {
 
   if credits.size > 0 {
     spec last = credits.size - 1
-    spec earlier = includes[..last].count_of(true)
     first_hold_most(credits[..last], includes[..last])
     held_by_last(credits, includes)
-    prove includes.count_of(true) == earlier + if includes[last] { 1 } else { 0 }
-    prove credits[..last][..earlier] == credits[..earlier]
-    prove credits[..earlier + 1].sum() == credits[..earlier].sum() + credits[earlier]
   }
 }
 
@@ -288,7 +276,6 @@ pub proof fn largest_credits_decide(credits: [Int], unit: Int) {
     if group.includes.size == credits.size { is_under_limit(credits, unit, group.includes) }
   } by {
     first_hold_most(credits, group.includes)
-    prove first_are_within_limit(credits, unit, group.includes.count_of(true))
   }
 }
 

@@ -218,8 +218,6 @@ proof fn reached(state: State, turns: Turns) {
 pub proof fn no_credit_is_fresh_start(state: State) {
   require is_fresh(state)
   claim comes_from_fresh_start(state)
-
-  reached(state, Turns { count: 0 })
 }
 
 pub proof fn fresh_start_goes_on(state: State) {

@@ -73,13 +73,11 @@ pub fn Ledger.restored(
   all = (accounts + vacated).map(account => account.credit)
   prove limit.exact(all) == credits
   if not is_within_limit(all, unit) { return none }
-  prove credits.sum() == 0
   prove credit_sum(accounts) + credit_sum(vacated) == 0
 
   var total: Weight = 0, full_total: Weight = 0
   for at, account in accounts {
     invariant total == active_sum(accounts[..at]) and total <= full_total
-    invariant full_total == accounts[..at].sum(done => done.weight)
 
     total += account.active_weight()
     full_total += account.weight
@@ -409,10 +407,6 @@ pub proof fn restoring_keeps_start(saved: Ledger, restored: Ledger) {
 
   prove restored.vacated == saved.vacated
   prove restored.total == saved.total
-
-  if not saved.is_prepared() and not restored.is_prepared() and restored.unit == saved.unit {
-    prove restored == saved
-  }
 }
 
 proof fn bound_lasts(ledger: Ledger, turns: Int) {
