@@ -26,7 +26,7 @@ spec fn selected(amounts: [Int], includes: [Bool]) -> [Int] {
 spec fn held(amounts: [Int], includes: [Bool]) -> Int { selected(amounts, includes).sum() }
 
 // The most that a group of `size` may hold, in half turns.
-pub spec fn half_turns(size: Int, all: Int) -> Int { 3 * size * (all - size) }
+spec fn half_turns(size: Int, all: Int) -> Int { 3 * size * (all - size) }
 
 spec fn is_under_limit(credits: [Int], unit: Int, includes: [Bool]) -> Bool {
   2 * held(credits, includes) <= half_turns(includes.count_of(true), credits.size) * unit
