@@ -1,0 +1,85 @@
+#!/bin/sh
+# Adds the package to a new project, as a user would, and releases programs that call it. They're
+# the README's examples, and those in test/callers, which end in .in to keep them out of this project.
+set -eu
+
+package=$PWD
+work=$(mktemp -d)
+trap 'rm -rf "$work"' EXIT
+
+stet new "$work/caller" tool empty
+cd "$work/caller"
+stet add "$package" lib/turns
+
+# Prints the README's nth block of Stet.
+readme_example() {
+  awk -v wanted="$1" '/^```/ { is_wanted = $0 == "```stet" && ++seen == wanted; next } is_wanted' \
+    "$package/README.md"
+}
+
+# Makes the ordinary build and the release of the program on standard input.
+build_both() {
+  cat > src/main.stet
+  stet build
+  stet release
+}
+
+# Runs a program, and fails unless it prints just this text.
+expect_output() {
+  "$1" > "$work/printed"
+  printf '%s\n' "$2" | diff - "$work/printed"
+}
+
+expect_of_both() {
+  expect_output tmp/main "$1"
+  expect_output out/main "$1"
+}
+
+readme_example 1 | build_both
+expect_of_both 'a b a a b a a
+a
+b'
+
+build_both < "$package/test/callers/numbers.stet.in"
+expect_of_both 'preview [1, 2, 1, 3, 1, 2, 1, 2, 1, 3]
+turns [1, 2, 1]
+turns [3, 2]
+1 has -0.5
+3 has 0.4
+4 has 0.1
+cycle 10
+skipped [10, 8, 2]
+turns [3, 1, 3, 1, 3]'
+
+build_both < "$package/test/callers/records.stet.in"
+expect_of_both '[80, 81, 80, 80, 81, 80, 80]'
+
+build_both < "$package/test/callers/reload.stet.in"
+expect_of_both 'a
+d has 0
+c has 0.2
+b has 0.3
+a has -0.5
+b c a b a c'
+
+build_both < "$package/test/callers/refusals.stet.in"
+expect_of_both 'nobody
+[]
+unknown_member
+duplicate_member
+not_a_save
+unknown_version'
+
+# The job has to be allowed to edit its save.
+awk '{ print } /^limits / { print "  may edit rota.json" }' package.stet > "$work/package.stet"
+mv "$work/package.stet" package.stet
+readme_example 2 | build_both
+for job in tmp/main out/main; do
+  expect_output $job "$(printf '%s\n' a b a a a a a a a a)"
+  expect_output $job "$(printf '%s\n' a c a a a a a a a a)"
+  rm rota.json
+
+  for _ in $(seq 10); do $job; done > "$work/turns"
+  test "$(sort "$work/turns" | uniq -c | awk '{ printf "%s=%s ", $2, $1 }')" = 'a=90 b=9 c=1 '
+  rm rota.json
+done
