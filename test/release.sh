@@ -70,6 +70,15 @@ duplicate_member
 not_a_save
 unknown_version'
 
+# A release only checks the calls that a program makes, so a new one has to be added to this program.
+every_call=$package/test/callers/every_call.stet.in
+for call in $(sed -n 's/^pub fn Rota\.\([a-z_0-9]*\).*/\1/p' "$package"/*.stet); do
+  grep -qF ".$call(" "$every_call" || { echo "$every_call doesn't call $call"; exit 1; }
+done
+
+build_both < "$every_call"
+expect_of_both 'done'
+
 # The job has to be allowed to edit its save.
 awk '{ print } /^limits / { print "  may edit rota.json" }' package.stet > "$work/package.stet"
 mv "$work/package.stet" package.stet
