@@ -127,7 +127,7 @@ pub fn Ledger.room(self) -> Weight {
 // no vacated accounts.
 pub fn Ledger.add(edit self, weight: Weight, vacancy: Size?) {
   require weight <= @room()
-  require if vacancy is some(at) { at < @vacated.size } else { @vacated.is_empty() }
+  proved require if vacancy is some(at) { at < @vacated.size } else { @vacated.is_empty() }
   proved require @accounts.size < max_accounts
   claim @unit == old @unit
   claim if vacancy is some(at) {
@@ -169,7 +169,7 @@ pub fn Ledger.change(edit self, at: Size, weight: Weight, is_suspended: Bool) {
 
 // Gives each of two accounts the other's credit.
 pub fn Ledger.swap_credit(edit self, first: Size, second: Size) {
-  require first < second < @accounts.size
+  proved require first < second < @accounts.size
   spec before = old @accounts
   claim @unit == old @unit and @vacated == old @vacated
   claim @accounts

@@ -15,12 +15,15 @@ pub fn Rota.restore<Member: Key + Copy + Owned + Json>(text: [u8]) -> Rota<Membe
 fn Rota.snapshot(self) -> Snapshot<Member> {
   claim @is_shown_by(result) and result.denominator == @ledger.unit_to_save()
 
-  var members = List.filled_by(@members.size, at => Present<Member> {
-    member: @members.key_at(at),
-    weight: @ledger.accounts[at].weight,
-    is_suspended: @ledger.accounts[at].is_suspended,
-    credit: @ledger.accounts[at].credit,
-    replaces: none,
+  var members = List.filled_by(@members.size, at => {
+    account = @ledger.accounts[in_range(at, @ledger.accounts.size)]
+    Present<Member> {
+      member: @members.key_at(at),
+      weight: account.weight,
+      is_suspended: account.is_suspended,
+      credit: account.credit,
+      replaces: none,
+    }
   })
 
   for owner, newcomer in @stand_ins {
@@ -31,13 +34,13 @@ fn Rota.snapshot(self) -> Snapshot<Member> {
       }
     }
 
-    at = @members.position(newcomer) else panic("a stand-in is a member")
+    at = in_range(@members.position(newcomer), members.size)
     members[at].replaces = some(owner)
   }
 
   removed = List.filled_by(@departed.size, at => Removed<Member> {
     member: @departed.key_at(at),
-    credit: @ledger.vacated[at].credit,
+    credit: @ledger.vacated[in_range(at, @ledger.vacated.size)].credit,
   })
 
   Snapshot { denominator: @ledger.unit_to_save(), members, removed }

@@ -145,7 +145,7 @@ pub fn Rota.add(edit self, take member: Member, weight: Int) fails Problem {
   @members.put(member)
   @ledger.add(weight, vacancy)
   if stand_in is some(newcomer) {
-    at = @members.position(newcomer) else panic("a stand-in is a member")
+    at = in_range(@members.position(newcomer), @members.size)
     @ledger.swap_credit(at, @members.size - 1)
   }
 }
@@ -256,7 +256,7 @@ pub fn Rota.next(edit self) -> Member? {
 
   at = try @ledger.next()
   if not @stand_ins.is_empty() { @stand_ins = Map() }
-  @members.key_at(at)
+  @members.key_at(in_range(at, @members.size))
 }
 
 // Returns whose the coming turns are, if nothing changes, and doesn't take them. It's empty if no
@@ -267,7 +267,7 @@ pub fn Rota.preview(self, count: Size) -> List<Member> {
     @members.position(member) == @ledger.prepared().state().after(turn).whose_turn()
   }
 
-  @ledger.preview(count).map(at => @members.key_at(at))
+  @ledger.preview(count).map(at => @members.key_at(in_range(at, @members.size)))
 }
 
 // Does what `count * cycle_length()` calls of `next` would, and returns how many of those turns
@@ -307,7 +307,7 @@ pub fn Rota.skip_cycles(edit self, count: Count) -> Map<Member, Int> fails Probl
     }
 
     prove every done in 0..=at { @members.position(@members.key_at(done)) == done }
-    by_member[@members.key_at(at)] = counts[at]
+    by_member[@members.key_at(at)] = counts[in_range(at, counts.size)]
   }
 
   by_member
@@ -330,13 +330,26 @@ pub fn Rota.status(self, member: read Member) -> Status? {
     result is none
   }
 
-  account = @ledger.accounts[try @members.position(member)]
+  at = try @members.position(member)
+  account = @ledger.accounts[in_range(at, @ledger.accounts.size)]
   credit = F64(account.credit) / F64(@ledger.unit)
   Status { weight: account.weight, is_suspended: account.is_suspended, credit }
 }
 
 fn Rota.position_of(self, member: read Member) -> Size fails Problem {
-  @members.position(member) else fail :unknown_member
+  claim if succeeds { result < @ledger.accounts.size }
+
+  at = @members.position(member) else fail :unknown_member
+  in_range(at, @ledger.accounts.size)
+}
+
+// Returns a position that only the claims show to be in range. A user's release has to prove the
+// guards in generic code without those, so the guard is here, where nothing is generic.
+fn in_range(position: Int?, size: Size) -> Size {
+  proved require position is some(at) and 0 <= at < size
+  claim result == position and result < size
+
+  if position is some(at) and 0 <= at < size { at } else { never }
 }
 
 // Whose credit a member holds. That's its own, unless it's standing in for another.
