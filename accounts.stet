@@ -60,7 +60,7 @@ fn pick(accounts: [Account], unit: Unit) -> Size? {
 
 // Gives one turn, and returns the position of the account that got it. `total` is the sum of the
 // active weights.
-pub fn deal(edit accounts: [Account], total: Int, unit: Unit) -> Size {
+internal fn deal(edit accounts: [Account], total: Int, unit: Unit) -> Size {
   require total > 0 and unit % total == 0
   proved require total == active_sum(accounts) and have_room(shares_of(accounts))
   claim result < accounts.size and result == state_of(old accounts, total, unit).whose_turn()

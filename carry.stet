@@ -88,7 +88,7 @@ fn least_unit(accounts: [Account], unit: Unit) -> Unit {
 
 // Counts each credit in a new unit. Rounding never moves an account further from its share, and
 // leaves the credits adding up to 0.
-pub fn convert(edit accounts: [Account], from: Unit, to: Unit) {
+internal fn convert(edit accounts: [Account], from: Unit, to: Unit) {
   proved require credit_sum(accounts) == 0
   proved require is_bounded(credits_of(accounts), from) and accounts.size <= max_accounts
   claim have_same_terms(accounts, old accounts)

@@ -7,7 +7,7 @@ import ./accounts { Account, Unit, active_sum, credit_sum, deal, have_same_terms
 import ./schedule { repeats_again, room_lasts, state_of, turns_add_up }
 
 // Leaves the accounts as `count * total` turns would.
-pub fn skip(edit accounts: [Account], total: Int, unit: Unit, count: Int) {
+internal fn skip(edit accounts: [Account], total: Int, unit: Unit, count: Int) {
   require total > 0 and unit % total == 0 and count >= 0
   proved require total == active_sum(accounts) and state_of(accounts, total, unit).always_has_room()
   proved require count * total <= Int.max_value()
@@ -56,7 +56,7 @@ fn deal_many(edit accounts: [Account], total: Int, unit: Unit, turns: Int) {
 }
 
 // How many turns an account had in `count` cycles: its share, and any credit that it used up.
-pub fn turns_had(before: Account, after: Account, unit: Unit, count: Int) -> Int {
+internal fn turns_had(before: Account, after: Account, unit: Unit, count: Int) -> Int {
   spec used_up = before.credit - after.credit
   proved require count >= 0 and i128.min_value() <= used_up <= i128.max_value()
   proved require 0 <= count * before.active_weight() + used_up / unit <= Int.max_value()

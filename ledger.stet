@@ -1,4 +1,7 @@
 // Everyone's weight and credit, by position.
+//
+// A function with a `proved require` is `internal`, here and in the other modules. If one were
+// `pub`, each user's release would prove Rota's claims again for its own members, which can fail.
 
 import ./accounts {
   Account, Unit, Weight, active_sum, credit_sum, credits_of, deal, have_same_terms,
@@ -53,7 +56,7 @@ type Phase = changed | fresh | carrying
 pub fn Ledger.new() -> Ledger { Ledger {} }
 
 // Returns a ledger with these accounts, or none if their credit couldn't be kept within the limit.
-pub fn Ledger.restored(
+internal fn Ledger.restored(
   take accounts: List<Account>,
   take vacated: List<Account>,
   unit: Unit,
@@ -125,7 +128,7 @@ pub fn Ledger.room(self) -> Weight {
 
 // Opens an account, with the credit of the vacated one at `vacancy`. That's none only if there are
 // no vacated accounts.
-pub fn Ledger.add(edit self, weight: Weight, vacancy: Size?) {
+internal fn Ledger.add(edit self, weight: Weight, vacancy: Size?) {
   require weight <= @room()
   proved require if vacancy is some(at) { at < @vacated.size } else { @vacated.is_empty() }
   proved require @accounts.size < max_accounts
@@ -168,7 +171,7 @@ pub fn Ledger.change(edit self, at: Size, weight: Weight, is_suspended: Bool) {
 }
 
 // Gives each of two accounts the other's credit.
-pub fn Ledger.swap_credit(edit self, first: Size, second: Size) {
+internal fn Ledger.swap_credit(edit self, first: Size, second: Size) {
   proved require first < second < @accounts.size
   spec before = old @accounts
   claim @unit == old @unit and @vacated == old @vacated
