@@ -1,9 +1,10 @@
 #!/bin/sh
 # Adds the package to a new project, as a user would, and releases programs that call it. They're
-# the README's examples, and those in test/callers, which end in .in to keep them out of this project.
+# the README's examples and those in callers/, whose names end in .in to keep them out of this
+# project. Most of its minute or two goes on `stet add`, which proves that the package can't panic.
 set -eu
 
-package=$PWD
+package=$(cd "$(dirname "$0")/.." && pwd)
 work=$(mktemp -d)
 trap 'rm -rf "$work"' EXIT
 
@@ -40,7 +41,7 @@ expect_of_both 'a b a a b a a
 a
 b'
 
-build_both < "$package/test/callers/numbers.stet.in"
+build_both < "$package/slow/callers/numbers.stet.in"
 expect_of_both 'preview [1, 2, 1, 3, 1, 2, 1, 2, 1, 3]
 turns [1, 2, 1]
 turns [3, 2]
@@ -51,10 +52,10 @@ cycle 10
 skipped [10, 8, 2]
 turns [3, 1, 3, 1, 3]'
 
-build_both < "$package/test/callers/records.stet.in"
+build_both < "$package/slow/callers/records.stet.in"
 expect_of_both '[80, 81, 80, 80, 81, 80, 80]'
 
-build_both < "$package/test/callers/reload.stet.in"
+build_both < "$package/slow/callers/reload.stet.in"
 expect_of_both 'a
 d has 0
 c has 0.2
@@ -62,7 +63,7 @@ b has 0.3
 a has -0.5
 b c a b a c'
 
-build_both < "$package/test/callers/refusals.stet.in"
+build_both < "$package/slow/callers/refusals.stet.in"
 expect_of_both 'nobody
 []
 unknown_member
@@ -71,7 +72,7 @@ not_a_save
 unknown_version'
 
 # A release only checks the calls that a program makes, so a new one has to be added to this program.
-every_call=$package/test/callers/every_call.stet.in
+every_call=$package/slow/callers/every_call.stet.in
 for call in $(sed -n 's/^pub fn Rota\.\([a-z_0-9]*\).*/\1/p' "$package"/*.stet); do
   grep -qF ".$call(" "$every_call" || { echo "$every_call doesn't call $call"; exit 1; }
 done
