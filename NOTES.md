@@ -1,9 +1,7 @@
 # Notes
 
 ## Open questions about the spec
-- **Should members of a type that contains itself be saved?** They aren't: calling `save` on such a
-  rota doesn't compile, and the other calls work as before. JSON takes such a value only to a depth
-  of 256, so either saving could fail, or it could write a text that's then refused.
+None.
 
 ## Decisions
 The owner has settled these.
@@ -30,6 +28,9 @@ The owner has settled these.
   Turns are overdue only after changes.
 - **When nobody's turn is available, the active member who is least ahead goes.** That happens when
   suspended members hold all the credit, and the work still has to go somewhere.
+- **Members of a type that contains itself aren't saved.** Calling `save` on such a rota doesn't
+  compile, and the other calls work. JSON takes such a value only to a depth of 256, so either saving
+  could fail, or it could write a text that's then refused.
 
 ## Rules that must always hold
 1. With fixed weights from a fresh start, nobody is ever a whole turn from their exact share.
@@ -49,6 +50,8 @@ The owner has settled these.
     credit, or what a later change does. What the package saved is never refused.
 12. Any text is either refused, or gives a rota that keeps every rule that holds after changes. For
     rule 9, its members and its removed ones count as having been there at once.
+13. A program in a separate project that uses the package as README.md shows can be released, with no
+    proofs from its author, and gives the same answers as its ordinary build.
 
 ## Other rules
 - Of two turns that fall due at the same time, the heavier member's goes first, and then that of the

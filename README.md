@@ -3,7 +3,8 @@ Hands out turns among weighted members, smoothly interleaved. With weights of 5 
 `a b a a b a a`, and nobody is ever a whole turn ahead or behind. You can suspend members, change
 their weights, preview the coming turns, skip whole cycles, and save a rota to carry on from later.
 
-Add it to your project with `stet add PATH/TO/turns lib/turns`, and then:
+Add it to your project with `stet add PATH/TO/turns lib/turns`, which takes a minute or so. To try
+it in a new one, start with `stet new DIR tool empty`, and put this in src/main.stet:
 
 ```stet
 import lib/turns { Rota }
@@ -94,6 +95,15 @@ fn main() {
 }
 ```
 
+The job won't build until it's allowed to edit its save. Add the last of these lines to its limits in
+package.stet, or run `stet needs src/main.stet --fix`, which does that for you.
+
+```
+limits src/main.stet
+  may run nothing
+  may edit rota.json
+```
+
 `save` never fails, and changes nothing. The restored rota answers every later call as the saved one
 would have, ties and rounding included. Only these two calls need members that are `Json`, and they
 have to read back as they were written. A member's type can't contain itself.
@@ -134,6 +144,15 @@ the k largest have to add up to at most 1.5 * k * (n - k) * `denominator`. So of
 may be more than 1.5 turns from its share. It isn't enough to test each credit alone, since later
 turns could push one of two large credits past the limit. No rota has more than 2^32 credits, so more
 than that fail too.
+
+## Releasing your program
+`stet release` needs no proofs from you, whichever calls you use and whatever your members are. There
+are two limits if you ask for proofs of your own.
+
+- Code that calls the package can say `must only panic explicitly`, but not `must not panic`. Showing
+  that no call panics takes the package's claims, and Stet doesn't use those for your line.
+- A claim of yours, such as one on your members' type, can make your release prove the package's claims
+  again for that type. That takes about 10 s, and can fail if the type is `()` or has a `()` in it.
 
 ## What it costs
 A turn looks at every present member: about 40 ns for 10 members, and 4 µs for 1,000.
@@ -191,6 +210,7 @@ Saving and restoring 100,000 members, with 50,000 removed ones, takes about 0.2 
   JSON and reading that back are only tested.
 - `status` reports the weight, suspension and credit that the rota holds, with the credit as a float.
 - No call panics. That leaves out running out of memory, or of the 2^32 - 1 members that a Set holds.
+  It also leaves out a member's own code for JSON, and one that's nested too deeply for the stack.
   The count for `preview` or `skip_cycles` can't be negative, which is checked where you call them,
   at run time if need be. So test a count that comes from outside first, as with `Size.of(count)`.
 
@@ -208,6 +228,9 @@ in turns.stet, saving.stet and ledger.stet, which are proved here for Ints and T
 - The JSON of a save: that it has the format above, that it reads back, and which texts are refused as
   `:not_a_save` or `:unknown_version`.
 - That changes after a restart, and the turns after those, go exactly as they would have without it.
+- That a separate project can release a program that uses the package, and gets the same answers as
+  from its ordinary build. slow/release.sh tries the examples above, and every call with 14 kinds of
+  member, saving 11 of them. It's run by hand.
 
 tests/model.tests compares every call with a plain model, for small weights. tests/exact.tests
 compares picks, previews, credit and refusals with one that keeps fractions of any size, for up to 32
