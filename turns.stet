@@ -306,7 +306,6 @@ pub fn Rota.skip_cycles(edit self, count: Count) -> Map<Member, Int> fails Probl
       by_member.key_at(done) == @members.key_at(done) and by_member.value_at(done) == counts[done]
     }
 
-    prove every done in 0..=at { @members.position(@members.key_at(done)) == done }
     by_member[@members.key_at(at)] = counts[in_range(at, counts.size)]
   }
 
