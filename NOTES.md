@@ -1,7 +1,13 @@
 # Notes
 
 ## Open questions about the spec
-None.
+- **Should a member be able to take the name of a removed one whose credit is still kept?** The ticket
+  for `rename` allows any name that no other member has, but this one is refused as a duplicate, to
+  keep rules 5 and 11. Add a 5 and b 2, take a turn, remove b, and rename a to b. The removed b's 2/7
+  is kept under its name, and a save can't name b twice, or hold a credit without a name. Dropping the
+  2/7 would leave credits that don't add up to 0, and moving it to the name a would mean that adding
+  a no longer adds a newcomer like any other. Either way b couldn't come back for it. Allowing this
+  takes an exception to rule 5, and either a new format for saves or that exception for the old name.
 
 ## Decisions
 The owner has settled these.
@@ -38,7 +44,8 @@ The owner has settled these.
 3. A suspended member is never picked, and somebody is picked whenever anybody can be.
 4. Among members whose turn is available, the one whose turn falls due soonest goes next.
 5. Nobody gains or loses credit by being suspended, resumed or given a new weight. A member that's
-   there for two turns in a row keeps its credit, whoever leaves, comes back or joins between them.
+   there for two turns in a row keeps its credit, whoever leaves, comes back, joins or is renamed
+   between them.
 6. A preview is the turns that follow, if nothing changes.
 7. Skipping cycles is the same as taking their turns one by one.
 8. Apart from turns and replacements, only rounding alters a credit, and only when and as far as
@@ -52,6 +59,8 @@ The owner has settled these.
     rule 9, its members and its removed ones count as having been there at once.
 13. A program in a separate project that uses the package as README.md shows can be released, with no
     proofs from its author, and gives the same answers as its ordinary build.
+14. A rename changes nobody's turns or credit. The turns that follow are those that would have
+    followed, with the new name in place of the old.
 
 ## Other rules
 - Of two turns that fall due at the same time, the heavier member's goes first, and then that of the
@@ -66,7 +75,12 @@ The owner has settled these.
 - If it comes back sooner, the newcomer that had its credit starts again, as if it had just been
   added, but keeps its place in the order. If that newcomer leaves before a turn, the member that it
   replaced counts as just removed.
-- A removed member's name stays in memory until it comes back or its replacement is final.
+- A removed member's name stays in memory until it comes back or its replacement is final. Until then
+  a rename to that name is refused, even if the credit that's kept is 0.
+- A newcomer that's renamed before its replacement is final still replaces the same member. It alone
+  may take that member's name, and then counts as that member, come back.
+- Renaming a member to the name that it has does nothing and isn't an error, but an unknown member is
+  refused as unknown, whatever the new name.
 - `skip_cycles` reports on every member, with 0 for those that aren't active.
 - A number in a save's string is decimal digits, and may have a sign or leading zeros. The version
   goes by its value, so `1.0` is version 1, and `"1"` is of the wrong form.
