@@ -1,7 +1,8 @@
 # turns
 Hands out turns among weighted members, smoothly interleaved. With weights of 5 and 2, the turns go
 `a b a a b a a`, and nobody is ever a whole turn ahead or behind. You can suspend members, change
-their weights, preview the coming turns, skip whole cycles, and save a rota to carry on from later.
+their weights, rename them, preview the coming turns, skip whole cycles, and save a rota to carry on
+from later.
 
 Add it to your project with `stet add PATH/TO/turns lib/turns`, which takes a minute or so. To try
 it in a new one, start with `stet new DIR tool empty`, and put this in src/main.stet:
@@ -30,15 +31,20 @@ Map's key. A Rota is an ordinary value, so tasks that share one should keep it i
 | `preview(count)` | Returns whose the coming turns are, without taking them. It's empty if nobody is active. |
 | `suspend(member)`, `resume(member)` | Leaves a member out for a while. It keeps its credit, and earns none meanwhile. |
 | `set_weight(member, weight)` | Changes its share from the next turn on. It keeps its credit. |
+| `rename(member, name)` | Gives it a new name. It keeps its weight, suspension, credit and place in the order, and the old name is free. |
 | `remove(member)` | Takes a member out. Its credit is kept until it's added again, or a newcomer replaces it. |
 | `skip_cycles(count)` | Takes that many cycles of turns, and returns how many each member got. |
 | `cycle_length()` | The turns in a cycle, which is the sum of the active weights. |
 | `status(member)`, `member_list()` | A member's weight, suspension and credit, and who the members are. |
 | `save()`, `Rota<Member>.restore(text)` | Returns the rota as JSON text, and makes a rota from that. |
 
-A call fails with a `Problem`, and changes nothing, if a member is unknown or added twice, a weight is
-negative, or the weights or the skipped turns add up to more than an Int holds. `restore` has its own
-reasons, which are below.
+A call fails with a `Problem`, and changes nothing, if a member is unknown or added twice, a new name
+is taken, a weight is negative, or the weights or the skipped turns add up to more than an Int holds.
+`restore` has its own reasons, which are below.
+
+A name is taken if another member has it, or a removed one whose credit is still kept, and `rename`
+then fails with `:duplicate_member`. Only the newcomer that holds that credit may take such a name. To
+free it for another, add the removed member again, rename it to an unused name, and remove it.
 
 ## How it picks
 A member is *active* if it has some weight and isn't suspended. Its *credit* is its exact share of
@@ -47,7 +53,8 @@ negative, and *falls due* when its credit would reach 1. The available turn that
 goes next. An overdue turn counts as due now, however late it is. NOTES.md has the rules for ties.
 
 With fixed weights from a fresh start, credit stays between -1 and 1. A start is fresh whatever was
-added, removed, suspended, resumed or reweighted before the first turn.
+added, removed, suspended, resumed or reweighted before the first turn. A rename isn't a turn or a
+change of weights, so it may come at any time, and doesn't count as a change in what follows.
 
 Later changes can push credit further, which no rule could prevent, but never past 1.5 * (n - 1)
 turns either way, if there have been up to n members at once. Later turns even it out, but only among

@@ -77,8 +77,9 @@ pub type Rota<Member: Key + Copy + Owned> {
       if @stand_ins.has(a) and @stand_ins.get(a) == @stand_ins.get(b) { a == b }
     }
   }
-  // Only a turn can cost a member its own credit, or add to it.
-  claim every pub method except [next, skip_cycles] { @keeps_own_credits(old self) }
+  // Only a turn can cost a member its own credit, or add to it. This goes by name, so `rename` has
+  // its own claim for it.
+  claim every pub method except [next, skip_cycles, rename] { @keeps_own_credits(old self) }
   claim every pub method {
     @most_members() == max((old self).most_members(), @members.size)
   }
@@ -172,6 +173,57 @@ pub fn Rota.remove(edit self, member: read Member) fails Problem {
   @ledger.remove(at)
   remove_in_order(edit @members, at)
   proof filter_drops_one((old @members).keys(), at, other => other != member)
+}
+
+// Gives a member a new name, and leaves it its weight, suspension, credit and place in the order.
+// The name can't be another member's, even a removed one's while its credit is kept. The newcomer
+// that holds that credit may take it, and then counts as that member.
+pub fn Rota.rename(edit self, member: read Member, take name: Member) fails Problem {
+  spec before = old self
+  spec new_name = old name
+  claim if not before.members.has(member) {
+    fails :unknown_member
+  } else if new_name != member and before.is_taken(new_name, member) {
+    fails :duplicate_member
+  } else {
+    succeeds
+  }
+
+  claim if fails or new_name == member { identical(self, before) }
+  claim @ledger == before.ledger and identical(@departed, before.departed)
+  claim if succeeds {
+    before.members.position(member) is some(at)
+      and identical(@members.keys(), before.members.keys().with_item_at(at, new_name))
+  }
+
+  // Nothing is kept under the old name, so adding it adds a newcomer.
+  claim if succeeds and new_name != member {
+    not @members.has(member) and not @departed.has(member) and not @stand_ins.has(member)
+  }
+
+  // Everyone keeps their own credit, even those that have yet to come back for it.
+  claim every other: Member {
+    if before.own_credit(other) is some(credit) {
+      @own_credit(if succeeds and other == member { new_name } else { other }) == credit
+    }
+  }
+
+  if not @members.has(member) { fail :unknown_member }
+  if name == member { return }
+  if @members.has(name) or @departed.has(name) { fail :duplicate_member }
+
+  owner = @owner_of(member)
+  if name == owner {
+    @stand_ins.swap_remove(owner)
+  } else if @stand_ins.has(name) {
+    fail :duplicate_member
+  } else if owner != member {
+    @stand_ins[owner] = name
+  }
+
+  // The new name goes last, and so moves into the gap that the old one leaves.
+  @members.put(name)
+  @members.swap_remove(member)
 }
 
 // Changes a member's share of the turns from now on. It keeps its credit, and stays suspended if it
@@ -425,6 +477,13 @@ spec fn Rota.left_behind(self) -> [Int] { credits_of(@ledger.vacated) }
 
 spec fn Rota.is_stand_in(self, member: read Member) -> Bool {
   any owner: Member { @stand_ins.get(owner) == member }
+}
+
+// Whether a name belongs to a member, or to a removed one whose credit `member` doesn't hold.
+spec fn Rota.is_taken(self, name: read Member, member: read Member) -> Bool {
+  @members.has(name)
+    or @departed.has(name)
+    or (@stand_ins.get(name) is some(newcomer) and newcomer != member)
 }
 
 // The credit that's a member's own, wherever it's kept. A stand-in has none yet.
