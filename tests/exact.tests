@@ -104,7 +104,8 @@ fn take_turns(edit rota: Rota<Int>, edit model: Model, count: Size) {
   }
 }
 
-type Change = add(Int) | remove | set_weight(Int) | suspend | resume
+type Few = Int where 0 <= it <= 5
+type Change = add(Int) | remove | rename(Few) | set_weight(Int) | suspend | resume
 
 fn Model.check_weight(self, id: Int, weight: Int) fails Problem {
   others = @members.filter(member => member.id != id).sum(member => member.weight)
@@ -129,6 +130,17 @@ fn Model.add(edit self, id: Int, weight: Int) {
   @members.push(added)
 }
 
+fn Model.rename(edit self, at: Int, name: Int) fails Problem {
+  id = @members[at].id
+  if @members.any(member => member.id != id and (member.id == name or member.owner == name))
+      or @departed.any(member => (member.owner else member.id) == name) {
+    fail :duplicate_member
+  }
+
+  @members[at].id = name
+  if @members[at].owner == id { @members[at].owner = name }
+}
+
 fn Model.change(edit self, id: Int, change: Change) fails Problem {
   found = @members.find_where(member => member.id == id)
   if change is :add(weight) {
@@ -142,6 +154,7 @@ fn Model.change(edit self, id: Int, change: Change) fails Problem {
   match change {
     :add(_) => {}
     :remove => @departed.push(@members.remove(at))
+    :rename(name) => @rename(at, name)
     :set_weight(weight) => {
       @check_weight(id, weight)
       @members[at].weight = weight
@@ -155,6 +168,7 @@ fn change_rota(edit rota: Rota<Int>, id: Int, change: Change) fails Problem {
   match change {
     :add(weight) => rota.add(id, weight)
     :remove => rota.remove(id)
+    :rename(name) => rota.rename(id, name)
     :set_weight(weight) => rota.set_weight(id, weight)
     :suspend => rota.suspend(id)
     :resume => rota.resume(id)
@@ -168,8 +182,6 @@ fn change_both(edit rota: Rota<Int>, edit model: Model, id: Int, change: Change)
   expect actual == expected
 }
 
-type Few = Int where 0 <= it <= 5
-
 test "any weights are refused or followed as in the model" (
   weights: [Int; 4],
   steps: List<(Few, Change, Few)>,
@@ -179,6 +191,21 @@ test "any weights are refused or followed as in the model" (
   for (id, change, turns_after) in steps {
     change_both(edit rota, edit model, id, change)
     take_turns(edit rota, edit model, turns_after)
+  }
+}
+
+// Turns are rare here, so that renames meet replacements that aren't final.
+test "renames among removals and newcomers are refused or followed as in the model" {
+  var rota = Rota<Int>.new(), model = Model {}, rng = random.new(each(0..4))
+  for _ in 0..1000 {
+    change: Change = match rng.below(3) {
+      0 => :remove
+      1 => :add(rng.below(4))
+      else => :rename(rng.below(6))
+    }
+
+    change_both(edit rota, edit model, rng.below(6), change)
+    take_turns(edit rota, edit model, if rng.below(10) == 0 { 1 } else { 0 })
   }
 }
 

@@ -9,6 +9,7 @@ type Few = Int where 0 <= it <= 5
 type Step =
   | add(Id, Weight)
   | remove(Id)
+  | rename(Id, Id)
   | set_weight(Id, Weight)
   | suspend(Id)
   | resume(Id)
@@ -73,6 +74,12 @@ fn Model.add(edit self, id: Int, weight: Int) {
   @members.push(added)
 }
 
+// Whether anyone but the member `id` has this name, or could still come back under it.
+fn Model.is_taken(self, name: Int, id: Int) -> Bool {
+  @members.any(member => member.id != id and (member.id == name or member.owner == name))
+    or @departed.any(member => (member.owner else member.id) == name)
+}
+
 fn apply(edit rota: Rota<Int>, edit model: Model, step: Step) {
   match step {
     :add(id, weight) => if model.position(id) is none {
@@ -82,6 +89,11 @@ fn apply(edit rota: Rota<Int>, edit model: Model, step: Step) {
     :remove(id) => if model.position(id) is some(at) {
       rota.remove(id)
       model.departed.push(model.members.remove(at))
+    }
+    :rename(id, name) => if model.position(id) is some(at) and not model.is_taken(name, id) {
+      rota.rename(id, name)
+      model.members[at].id = name
+      if model.members[at].owner == id { model.members[at].owner = name }
     }
     :set_weight(id, weight) => if model.position(id) is some(at) {
       rota.set_weight(id, weight)

@@ -5,7 +5,15 @@ import turns { Rota }
 
 type Id = Int where 0 <= it <= 5
 type Few = Int where 0 <= it <= 4
-type Call = add(Id, Int) | remove(Id) | set_weight(Id, Int) | suspend(Id) | resume(Id) | next(Few)
+
+type Call =
+  | add(Id, Int)
+  | remove(Id)
+  | rename(Id, Id)
+  | set_weight(Id, Int)
+  | suspend(Id)
+  | resume(Id)
+  | next(Few)
 
 // Makes a call, and returns its answer as text.
 fn answer(edit rota: Rota<Int>, call: Call) -> Text {
@@ -13,6 +21,7 @@ fn answer(edit rota: Rota<Int>, call: Call) -> Text {
     match call {
       :add(id, weight) => rota.add(id, weight)
       :remove(id) => rota.remove(id)
+      :rename(id, name) => rota.rename(id, name)
       :set_weight(id, weight) => rota.set_weight(id, weight)
       :suspend(id) => rota.suspend(id)
       :resume(id) => rota.resume(id)
@@ -51,12 +60,13 @@ test "a rota that's restarted answers as one that isn't" (
 
 fn random_call(edit rng: random.Rng, bits: Int) -> Call {
   id = rng.below(6)
-  match rng.below(9) {
+  match rng.below(10) {
     0 => :remove(id)
     1 | 2 => :add(id, rng.below(1 << bits))
     3 => :suspend(id)
     4 => :resume(id)
     5 => :set_weight(id, rng.below(1 << bits))
+    6 => :rename(id, rng.below(6))
     else => :next(rng.below(5))
   }
 }
