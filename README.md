@@ -54,7 +54,7 @@ goes next. An overdue turn counts as due now, however late it is. NOTES.md has t
 
 With fixed weights from a fresh start, credit stays between -1 and 1. A start is fresh whatever was
 added, removed, suspended, resumed or reweighted before the first turn. A rename isn't a turn or a
-change of weights, so it may come at any time, and doesn't count as a change in what follows.
+change of weights, so it doesn't end a fresh start, whenever it comes.
 
 Later changes can push credit further, which no rule could prevent, but never past 1.5 * (n - 1)
 turns either way, if there have been up to n members at once. Later turns even it out, but only among
@@ -194,7 +194,11 @@ Saving and restoring 100,000 members, with 50,000 removed ones, takes about 0.2 
 - A preview equals the turns that follow, whatever changes came before it.
 - Skipping cycles gives each member the turns, and leaves it the credit, that calling `next` would.
 - Whatever changes come between two turns, a member that's there for both keeps its credit, even if it
-  was removed and added again.
+  was removed and added again, or renamed.
+- A rename changes nobody's weight, suspension, credit or place in the order. The turns that follow are
+  those that would have followed, with the new name in place of the old, and nothing is kept under the
+  old name. It's refused as unknown just when there's no such member, and otherwise as a duplicate
+  just when the new name is taken.
 - Suspending, resuming and changing a weight alter nobody's credit. Adding or removing a member
   leaves the others' alone, except when it takes its own back from a newcomer that joined since the
   last turn.
@@ -231,7 +235,7 @@ in turns.stet, saving.stet and ledger.stet, which are proved here for Ints and T
 - That the picks stay with those of a rota that never rounds. They can differ only where the rounding
   so far could decide between two members.
 - That removed members don't slow down a turn, unless it's the first after a change.
-- Which `Problem` a refused call fails with.
+- Which `Problem` a refused call fails with, other than `rename`.
 - The JSON of a save: that it has the format above, that it reads back, and which texts are refused as
   `:not_a_save` or `:unknown_version`.
 - That changes after a restart, and the turns after those, go exactly as they would have without it.

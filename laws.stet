@@ -95,48 +95,86 @@ fn newcomer_takes_over(edit rota: Rota<Int>, leaver: Int, newcomer: Int, weight:
   rota.add(newcomer, weight)
 }
 
-type Change = add(Int, Int) | remove(Int) | set_weight(Int, Int) | suspend(Int) | resume(Int)
+// The turns that follow a rename are those that would have followed, with the new name in place of
+// the old, and they leave everyone the same credit.
+fn rename_keeps_turns(rota: Rota<Int>, member: Int, name: Int, count: Size) -> Bool {
+  claim if succeeds { result }
 
-// Makes a change, unless it's refused.
-fn try_change(edit rota: Rota<Int>, change: Change) {
+  var steady = copy rota, renamed = copy rota
+  renamed.rename(member, name)
+  turns = take_turns(edit renamed, count)
+  expected = take_turns(edit steady, count).map(each => if each == member { name } else { each })
+  turns == expected
+    and renamed.ledger.unit == steady.ledger.unit
+    and renamed.ledger.accounts == steady.ledger.accounts
+}
+
+type Change =
+  | add(Int, Int)
+  | remove(Int)
+  | rename(Int, Int)
+  | set_weight(Int, Int)
+  | suspend(Int)
+  | resume(Int)
+
+// What a member is called once a change has been made.
+fn name_after(change: Change, member: Int) -> Int {
+  if change is :rename(renamed, name) and renamed == member { name } else { member }
+}
+
+// Makes a change, unless it's refused, and returns whether it was made.
+fn try_change(edit rota: Rota<Int>, change: Change) -> Bool {
   claim if (old rota).is_fresh() { rota.is_fresh() }
-  claim rota.keeps_own_credits(old rota)
+  claim rota.ledger.unit == old rota.ledger.unit
+  claim every member: Int {
+    if (old rota).own_credit(member) is some(credit) {
+      rota.own_credit(if result { name_after(change, member) } else { member }) == credit
+    }
+  }
 
   {
     match change {
       :add(member, weight) => rota.add(member, weight)
       :remove(member) => rota.remove(member)
+      :rename(member, name) => rota.rename(member, name)
       :set_weight(member, weight) => rota.set_weight(member, weight)
       :suspend(member) => rota.suspend(member)
       :resume(member) => rota.resume(member)
     }
-  } catch _ {}
+  } catch _ {
+    return false
+  }
+
+  true
 }
 
-// Takes a turn, and returns the rota as that left it, and as some changes then leave it.
-fn changes_after_a_turn(take rota: Rota<Int>, changes: [Change]) -> (Rota<Int>, Rota<Int>) {
+// Takes a turn, and returns the rota as that left it, and as some changes then leave it, with the
+// name that `member` has by then.
+fn changes_after_a_turn(
+  take rota: Rota<Int>,
+  changes: [Change],
+  member: Int,
+) -> (Rota<Int>, Rota<Int>, Int) {
   proved require rota.cycle_length() > 0
 
-  // Whoever leaves, comes back or joins between two turns, a member that's there for both neither
-  // gains nor loses credit by it.
+  // Whoever leaves, comes back, joins or is renamed between two turns, a member that's there for
+  // both neither gains nor loses credit by it.
   claim result.1.ledger.unit == result.0.ledger.unit
-  claim every member: Int {
-    if result.0.account(member) is some(was) and result.1.account(member) is some(now) {
-      now.credit == was.credit
-    }
+  claim if result.0.account(member) is some(was) and result.1.account(result.2) is some(now) {
+    now.credit == was.credit
   }
+
+  claim result.2 == member or any change in changes { name_after(change, member) != member }
 
   _ = rota.next()
-  var changed = copy rota
+  var changed = copy rota, name = member
   for change in changes {
-    invariant every member: Int {
-      if rota.account(member) is some(was) { changed.own_credit(member) == was.credit }
-    }
+    invariant if rota.account(member) is some(was) { changed.own_credit(name) == was.credit }
 
-    try_change(edit changed, change)
+    if try_change(edit changed, change) { name = name_after(change, name) }
   }
 
-  (rota, changed)
+  (rota, changed, name)
 }
 
 // Makes a new rota, and tries these changes on it.
@@ -144,7 +182,7 @@ fn rota_after(changes: [Change]) -> Rota<Int> {
   claim result.is_fresh()
 
   var rota = Rota<Int>.new()
-  for change in changes { try_change(edit rota, change) }
+  for change in changes { _ = try_change(edit rota, change) }
   rota
 }
 
