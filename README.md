@@ -174,6 +174,9 @@ turn is taken, each `preview` does the same work on a copy of all the credits.
 `remove` takes about 6 ns for each present member. Adding back a member that wasn't the last to go
 takes about 4 ns for each one that's still out. So removing 10,000 members takes about 0.3 s.
 
+`rename` takes about 0.3 µs, and 3 ns more for each replacement that isn't final yet. It doesn't count
+as a change for the cost of turns, previews or skips.
+
 From a fresh start, or if nobody has any credit, `skip_cycles` is immediate, whatever the weights and
 the count. Otherwise, after a change, it takes turns one by one until they repeat, usually for two or
 three cycles of the weights in lowest terms. That's a few milliseconds for ten members with weights in

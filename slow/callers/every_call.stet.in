@@ -36,6 +36,16 @@ fn changed<Member: Key + Copy + Owned>(members: [Member]) -> Rota<Member> {
   rota
 }
 
+// Returns a rota whose one member has gone by each of these names in turn.
+fn renamed<Member: Key + Copy + Owned>(members: [Member]) -> Rota<Member> {
+  var rota = Rota<Member>.new()
+  for member in members {
+    if rota.next() is some(name) { rota.rename(name, member) } else { rota.add(member, 1) }
+  }
+
+  rota
+}
+
 // Returns all that a rota says, with each member given by its position in `members`.
 fn answers<Member: Key + Copy + Owned>(take rota: Rota<Member>, members: [Member]) -> Text {
   order = rota.member_list().filter_map(member => members.find(member))
@@ -49,6 +59,9 @@ fn answers<Member: Key + Copy + Owned>(take rota: Rota<Member>, members: [Member
 fn compare<Member: Key + Copy + Owned>(kind: Str, rota: Rota<Member>, members: [Member]) {
   numbers = List.filled_by(members.size, at => at)
   if answers(rota, members) != answers(changed(numbers), numbers) { Console.print(kind) }
+  if answers(renamed(members), members) != answers(renamed(numbers), numbers) {
+    Console.print(kind)
+  }
 }
 
 fn try_unsaved<Member: Key + Copy + Owned>(kind: Str, members: [Member]) {
