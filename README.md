@@ -65,8 +65,9 @@ Cycles still come to match the weights. NOTES.md has an example.
 A removed member's credit is kept for it. A newcomer replaces the last member that was removed and
 hasn't come back or been replaced, and takes over its credit, or else starts with none. A replacement
 is final only once a turn is taken. So you can reload your members by removing them all and adding
-the new list, in any order, and those that stay keep their own credit. For a member that will miss
-some turns and then return, use `suspend`, since a newcomer could take its credit if it's removed.
+the new list, in any order. Those that were there at the last turn keep their own credit, but any that
+were suspended have to be suspended again. For a member that will miss some turns and then return, use
+`suspend`, since a newcomer could take its credit if it's removed.
 
 Credit is an exact fraction while it has a common denominator that's a multiple of the cycle length
 and fits in an Int. Otherwise the first turn after a change rounds each credit toward 0, by less than
@@ -187,50 +188,68 @@ the change was undone before a turn. For this, restoring a rota that has some cr
 Saving and restoring 100,000 members, with 50,000 removed ones, takes about 0.2 s in all.
 
 ## What's proved
+Here n is the most members that there have been at once. For a restored rota, it starts as the number
+of credits in the save.
+
+These rules go by the credit that the rota holds, which may have been rounded after a change. The limit
+on rounding is for one rounding, and the losses of many can add up.
+
+**Turns**
 - With fixed weights from a fresh start, every member is always less than one turn from its exact
   share, and each full cycle matches the weights exactly. That holds whatever changes came before
   the first turn.
 - A suspended member is never picked, and somebody is picked whenever anybody is active.
-- If any turn is available, the one that's picked is available, and none that is falls due sooner.
-  That goes by the credits that the rota holds, which may have been rounded, and counts all overdue
-  turns as due now.
-- A preview equals the turns that follow, whatever changes came before it.
+- If any turn is available, the one that's picked is available, and no available turn falls due sooner.
+  All overdue turns count as due now.
+- A preview equals the turns that follow, if nothing changes after it.
 - Skipping cycles gives each member the turns, and leaves it the credit, that calling `next` would.
-- Whatever changes come between two turns, a member that's there for both keeps its credit, even if it
-  was removed and added again, or renamed.
-- A rename changes nobody's weight, suspension, credit or place in the order. The turns that follow are
-  those that would have followed, with the new name in place of the old, and nothing is kept under the
-  old name. It's refused as unknown just when there's no such member, and otherwise as a duplicate
-  just when the new name is taken.
+
+**Changes**
+- Whatever changes come between two turns in a row, a member that's there for both keeps its credit,
+  even if it was removed and added again, or renamed.
 - Suspending, resuming and changing a weight alter nobody's credit. Adding or removing a member
   leaves the others' alone, except when it takes its own back from a newcomer that joined since the
   last turn.
-- The next turn starts from exactly those credits, if they have a common denominator that's a
-  multiple of the cycle length and fits in an Int. Otherwise each moves toward 0, by less than
-  n / 2^62 of a turn. That limit is for one rounding, and the losses of many can add up.
-- A member that comes back has its own credit, unless its replacement is final. A newcomer takes the
-  credit of the last member that was removed and hasn't come back or been replaced, and otherwise
-  starts with none.
+- A newcomer takes the credit of the last member that was removed and hasn't come back or been
+  replaced, and otherwise starts with none.
+- A member that comes back has its own credit, unless its replacement is final. Credit that a newcomer
+  took over isn't its own until a turn is taken, so if it leaves before then, it may come back with a
+  different credit. Nobody comes back suspended.
+- A rename changes nobody's weight, suspension, credit or place in the order. The turns that follow are
+  those that would have followed, with the new name in place of the old, and nothing is kept under the
+  old name.
+- The first turn after a change starts from exactly the credits that the change left, if they have a
+  common denominator that's a multiple of the cycle length and fits in an Int. Otherwise each is
+  rounded toward 0, by less than n / 2^62 of a turn.
 - Whatever changes are made, nobody's credit passes 1.5 * (n - 1) turns either way. A member that
-  replaces another starts from that one's credit, so the limit is on their turns together. It doesn't
-  stop one that's replaced again and again from going short.
-- A change or a skip is refused only for the reasons above, and then changes nothing.
-- Any text is either refused, or gives a rota that keeps all of these rules that hold after changes.
-  For the limit on credit, n starts as the number of credits in the save.
-- Once a save's JSON has been read, it's refused just when one of the last four reasons applies, and
-  the reason that's given is one that does. Otherwise the rota has just what the save says.
-- What a rota puts in a save is never refused for those reasons. It gives the same members, weights,
-  suspensions, credits, removed members and replacements, and the same turns follow. Writing it as
-  JSON and reading that back are only tested.
+  replaces another starts from that one's credit, so the limit is on their turns together. One that's
+  replaced again and again may get no turns at all.
+
+**Saves**
+
+These are about what a save holds. Writing that as JSON and reading it back are only tested.
+- What a rota saved is never refused. It gives the same members, weights, suspensions, credits, removed
+  members and replacements, and the same turns follow if nothing changes.
+- A save that has been read is refused just when it has a duplicate member, a negative weight, too much
+  weight or impossible credit, and the reason that's given is one that applies. Otherwise the rota has
+  just what the save says.
+- However a save was edited or damaged, a rota that's restored from it keeps every rule here that
+  doesn't need a fresh start.
+
+**Calls**
+- A change or a skip is refused only for the reasons below the table of calls, and then changes nothing.
+- A rename is refused as unknown just when there's no such member, and otherwise as a duplicate just
+  when the new name is taken, which it may be by a removed member.
 - `status` reports the weight, suspension and credit that the rota holds, with the credit as a float.
 - No call panics. That leaves out running out of memory, or of the 2^32 - 1 members that a Set holds.
-  It also leaves out a member's own code for JSON, and one that's nested too deeply for the stack.
-  The count for `preview` or `skip_cycles` can't be negative, which is checked where you call them,
-  at run time if need be. So test a count that comes from outside first, as with `Size.of(count)`.
+  It also leaves out a member's own code for JSON, and a member that's nested too deeply for the stack.
+  A negative count for `preview` or `skip_cycles` panics in your code, before the call. So test a count
+  that comes from outside first, as with `Size.of(count)`.
 
-laws.stet states the promises that take several calls, for members that are Ints. The rest are claims
-in turns.stet, saving.stet and ledger.stet, which are proved here for Ints and Texts, and the line
-`must not panic` in turns.stet. Nothing is proved about how long a call takes.
+laws.stet states the promises that take several calls. The rest are claims in turns.stet, saving.stet
+and ledger.stet, and the line `must not panic` in turns.stet. The claims are proved for members that
+are Ints. Apart from those in laws.stet and on `rename`, they're proved for Texts too. Other kinds of
+member run the same code. Nothing is proved about how long a call takes.
 
 ## What's only tested
 - That cycles match the weights again after changes, and that credit comes back within one turn once
