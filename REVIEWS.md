@@ -44,3 +44,60 @@ Each of these is known or deliberate, but could hurt a user.
 
 NOTES.md's examples of debt that's never paid, and of members that keep replacing each other, go as
 it says. The owner has settled both.
+
+## 2027-01-06, second review, at b846154
+**One bug found.** It stops a caller's release. No wrong turn, credit or save was found.
+
+### Bug: a caller that has a claim can't be released with some kinds of member
+Make a project with `stet new DIR tool empty`, add the package, and put this in src/main.stet:
+
+```stet
+import lib/turns { Rota }
+
+type Backend { host: Text, port: Int }
+  claim @port > 0
+
+fn main() {
+  var rota = Rota<Backend?>.new()
+  rota.add(Backend { host: "a", port: 80 }, 5)
+  rota.add(none, 2)
+  Console.print("{rota.cycle_length()}")
+}
+```
+
+**The right answer:** `stet release` passes, and the program prints 7, as its ordinary build does.
+That's rule 13 in NOTES.md. README.md says that a release needs no proofs "whatever your members are",
+and the only types that it says can fail beside a caller's claim are those that have a `()` in them.
+
+**What happened:** `release: FAILED: the claim at deps/lib.turns/turns.stet:420 isn't proved.` It fails
+with `--fresh` too, and after `stet prove --thorough`. It passes without the claim, with
+`where port > 0` in its place, or with members that are plain `Backend`s.
+
+Releases also fail at that line with members of `[Backend; 2]`, and with `[Text; 2]` in a program whose
+only claim is on a record that has nothing to do with the rota: it builds a `type Limit { n: Int }`
+that has `claim @n > 0`. Both pass without the claim. More than 25 other member types passed beside a
+claim, including Text, tuples, records, variants, `Text?` and `[u8; 4]`.
+
+### What else was tried
+From separate projects that added the package:
+- Four cores shared a rota through a locked port for a million turns, amid previews, restarts, skips
+  and changes that were undone. Weights of 90, 9 and 1 got exactly their shares. That caller said
+  `must only panic explicitly`, and was released.
+- Saves with removed members and replacements, both as written and indented, for 15 kinds of member.
+  They included addresses, UUIDs, far-off Moments, Decimals, i128s, tagged variants and records with
+  defaults. All read back, in an ordinary build and a release, and so did a name that's itself a save.
+- 400,000 random calls with weights up to 2^62 gave the same answers in a program and in a library for
+  Python. Libraries for JavaScript and Wasm build, but weren't run.
+- Nine million replacements in a rota of ten didn't slow it, and left a save of under 1 KB. A rota
+  that had shrunk from a million members to ten still took only microseconds for a call.
+
+A copy of the rule for picking, in C, was run from 450 million random states with 3 to 24 members.
+Cycles always matched the weights again after at most five, so no skip was found that never settles.
+
+### For the owner to decide
+The six above still stand. These two are also in README.md, but could hurt a user.
+1. **A member type with a `()` in it can't be released beside a claim, even an unrelated one.** With
+   members of `(Int, ())` and the `Limit` above, the release fails at turns.stet:75.
+2. **Deleting a member from a save by hand gets the save refused,** unless its credit was 0. Delete b
+   from the README's save, and `restore` says only "the save's credit is impossible". README.md invites
+   edits and gives the test, but doesn't say to move such a member to `removed`.
