@@ -1,13 +1,7 @@
 # Notes
 
 ## Open questions about the spec
-- **Should a member be able to take the name of a removed one whose credit is still kept?** The ticket
-  for `rename` allows any name that no other member has, but this one is refused as a duplicate, to
-  keep rules 5 and 11. Add a 5 and b 2, take a turn, remove b, and rename a to b. The removed b's 2/7
-  is kept under its name, and a save can't name b twice, or hold a credit without a name. Dropping the
-  2/7 would leave credits that don't add up to 0, and moving it to the name a would mean that adding
-  a no longer adds a newcomer like any other. Either way b couldn't come back for it. Allowing this
-  takes an exception to rule 5, and either a new format for saves or that exception for the old name.
+None.
 
 ## Decisions
 The owner has settled these.
@@ -37,6 +31,9 @@ The owner has settled these.
 - **Members of a type that contains itself aren't saved.** Calling `save` on such a rota doesn't
   compile, and the other calls work. JSON takes such a value only to a depth of 256, so either saving
   could fail, or it could write a text that's then refused.
+- **A member can't take the name of a removed one whose credit is kept,** unless it holds that credit.
+  The rename is refused as a duplicate, with the words "that member has already been added". The credit
+  is kept under that name, so its owner couldn't otherwise come back for it.
 
 ## Rules that must always hold
 1. With fixed weights from a fresh start, nobody is ever a whole turn from their exact share.
