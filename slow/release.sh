@@ -71,6 +71,15 @@ duplicate_member
 not_a_save
 unknown_version'
 
+build_both < "$package/slow/callers/claimed_optionals.stet.in"
+expect_of_both '7'
+
+build_both < "$package/slow/callers/claimed_arrays.stet.in"
+expect_of_both '[80, 90, 80, 80, 90, 80, 80]'
+
+build_both < "$package/slow/callers/unrelated_claim.stet.in"
+expect_of_both 'ab cd ab ab cd ab ab'
+
 # A release only checks the calls that a program makes, so a new one has to be added to this program.
 every_call=$package/slow/callers/every_call.stet.in
 for call in $(sed -n 's/^pub fn Rota\.\([a-z_0-9]*\).*/\1/p' "$package"/*.stet); do
