@@ -80,11 +80,17 @@ expect_of_both '[80, 90, 80, 80, 90, 80, 80]'
 build_both < "$package/slow/callers/unrelated_claim.stet.in"
 expect_of_both 'ab cd ab ab cd ab ab'
 
+build_both < "$package/slow/callers/claims_on_calls.stet.in"
+expect_of_both "$(yes 'true 5' | head -n 4)"
+
 # A release only checks the calls that a program makes, so a new one has to be added to this program.
 every_call=$package/slow/callers/every_call.stet.in
 for call in $(sed -n 's/^pub fn Rota\.\([a-z_0-9]*\).*/\1/p' "$package"/*.stet); do
   grep -qF ".$call(" "$every_call" || { echo "$every_call doesn't call $call"; exit 1; }
 done
+
+grep -v '^ *claim ' "$every_call" | build_both
+expect_of_both 'done'
 
 build_both < "$every_call"
 expect_of_both 'done'

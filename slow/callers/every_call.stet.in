@@ -1,4 +1,5 @@
 // Makes every call with each kind of member, and prints the kinds that aren't answered as Ints are.
+// It's released both with its claims and without them, so each has to be on one line.
 import json { Json }
 import lib/turns { Rota }
 
@@ -8,6 +9,9 @@ type Team = person(Text) | group(List<Team>)
 type UserId = distinct Text
 type Port = Int where 1 <= it <= 65_535
 
+type Address { host: Text, port: Int }
+  claim @port > 0
+
 // Its fields are private, and the code that writes and reads it has guards of its own.
 type Seat { index: Int }
 
@@ -16,6 +20,7 @@ Seat is StandIn {
   fn from_stand_in(take number: Int) -> Seat? { Seat { index: number - 1 } }
 }
 
+Address is Json
 Backend is Json
 Shift is Json
 Seat is Json
@@ -48,6 +53,8 @@ fn renamed<Member: Key + Copy + Owned>(members: [Member]) -> Rota<Member> {
 
 // Returns all that a rota says, with each member given by its position in `members`.
 fn answers<Member: Key + Copy + Owned>(take rota: Rota<Member>, members: [Member]) -> Text {
+  claim if succeeds { result.size > 0 }
+
   order = rota.member_list().filter_map(member => members.find(member))
   statuses = members.filter_map(member => rota.status(member))
   coming = rota.preview(9).filter_map(member => members.find(member))
@@ -87,6 +94,14 @@ fn main() {
     Backend { host: "a", port: none },
     Backend { host: "a", port: 80 },
   ])
+
+  first = Address { host: "a", port: 80 }
+  second = Address { host: "a", port: 81 }
+  try_saved<Address>("records with a claim", [first, second])
+  try_saved<Address?>("optional records", [first, none, second])
+  try_saved<[Address; 2]>("arrays of records", [[first, second], [second, first]])
+  try_saved<[Text; 2]>("arrays of names", [["a", "b"], ["b", "a"]])
+  try_saved<List<[Address?; 2]>>("nested arrays", [[], [[first, none]], [[none, second]]])
 
   try_unsaved<Team>("trees", [:person("a"), :group([]), :group([:person("a")])])
 

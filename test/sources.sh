@@ -1,0 +1,23 @@
+#!/bin/sh
+# Checks the rules about the package's source that the compiler doesn't.
+set -eu
+
+status=0
+complain() {
+  echo "$1"
+  status=1
+}
+
+# A caller that has any claim has to prove these two again for its own members, which can fail.
+found=$(awk '
+  /^[a-z]/ { declaration = $0 }
+  declaration ~ /type [A-Za-z]*</ && /^  claim / && !/^  claim every pub method/ {
+    print FILENAME ":" FNR ": a generic type has a claim on its values"
+  }
+  declaration ~ /^pub fn / && /^  proved require / {
+    print FILENAME ":" FNR ": a pub function has a proved require"
+  }
+' *.stet)
+test -z "$found" || complain "$found"
+
+exit $status
