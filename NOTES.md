@@ -54,8 +54,9 @@ The owner has settled these.
     credit, or what a later change does. What the package saved is never refused.
 12. Any text is either refused, or gives a rota that keeps every rule that holds after changes. For
     rule 9, its members and its removed ones count as having been there at once.
-13. A program in a separate project that uses the package as README.md shows can be released, with no
-    proofs from its author, and gives the same answers as its ordinary build.
+13. A program in a separate project that uses the package as README.md shows can be released, with or
+    without claims of its own and with no proofs from its author, and gives the same answers as its
+    ordinary build.
 14. A rename changes nobody's turns or credit. The turns that follow are those that would have
     followed, with the new name in place of the old.
 

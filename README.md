@@ -154,13 +154,16 @@ turns could push one of two large credits past the limit. No rota has more than 
 than that fail too.
 
 ## Releasing your program
-`stet release` needs no proofs from you, whichever calls you use and whatever your members are. There
-are two limits if you ask for proofs of your own.
+`stet release` needs no proofs from you, whichever calls you use and whatever your members are. You can
+have claims of your own, on your members' type or anywhere else. There are two limits if you ask for
+proofs about the package's calls.
 
 - Code that calls the package can say `must only panic explicitly`, but not `must not panic`. Showing
   that no call panics takes the package's claims, and Stet doesn't use those for your line.
-- A claim of yours, such as one on your members' type, can make your release prove the package's claims
-  again for that type. That takes about 10 s, and can fail if the type is `()` or has a `()` in it.
+- If a claim of yours says what a call does to a rota, such as who is left after `remove`, Stet proves
+  the package's claims again for your type of member. That can take a minute, and the prover may give
+  up, as it does on that example if the type has a `()` in it. Then make yours a `tested claim`, or use
+  Ints or Texts as members, and keep the rest in a Map.
 
 ## What it costs
 A turn looks at every present member: about 40 ns for 10 members, and 4 µs for 1,000.
@@ -246,10 +249,11 @@ These are about what a save holds. Writing that as JSON and reading it back are 
   A negative count for `preview` or `skip_cycles` panics in your code, before the call. So test a count
   that comes from outside first, as with `Size.of(count)`.
 
-laws.stet states the promises that take several calls. The rest are claims in turns.stet, saving.stet
-and ledger.stet, and the line `must not panic` in turns.stet. The claims are proved for members that
-are Ints. Apart from those in laws.stet and on `rename`, they're proved for Texts too. Other kinds of
-member run the same code. Nothing is proved about how long a call takes.
+laws.stet states the promises that take several calls, and that no call panics. The rest are claims in
+turns.stet, saving.stet and ledger.stet. Some are about a *valid* rota, and it's proved that every rota
+is one. The claims are proved for members that are Ints. Apart from the promises that take several
+calls, they're proved for Texts too. Other kinds of member run the same code. Nothing is proved about
+how long a call takes.
 
 ## What's only tested
 - That cycles match the weights again after changes, and that credit comes back within one turn once
@@ -262,8 +266,8 @@ member run the same code. Nothing is proved about how long a call takes.
   `:not_a_save` or `:unknown_version`.
 - That changes after a restart, and the turns after those, go exactly as they would have without it.
 - That a separate project can release a program that uses the package, and gets the same answers as
-  from its ordinary build. slow/release.sh tries the examples above, and every call with 14 kinds of
-  member, saving 11 of them. It's run by hand.
+  from its ordinary build. slow/release.sh tries the examples above, and every call with 19 kinds of
+  member, saving 16 of them, both with claims in the program and without. It's run by hand.
 
 tests/model.tests compares every call with a plain model, for small weights. tests/exact.tests
 compares picks, previews, credit and refusals with one that keeps fractions of any size, for up to 32

@@ -5,8 +5,9 @@ part of turns
 
 // Calls `next` some number of times, and returns who got the turns.
 fn take_turns(edit rota: Rota<Int>, count: Size) -> List<Int> {
+  proved require rota.is_valid()
   spec start = (old rota.ledger).prepared().state()
-  claim identical(rota.members, old rota.members)
+  claim rota.is_valid() and identical(rota.members, old rota.members)
   claim have_same_terms(rota.ledger.accounts, old rota.ledger.accounts)
   claim if count == 0 or (old rota).cycle_length() == 0 {
     result.size == 0 and identical(rota, old rota)
@@ -24,7 +25,7 @@ fn take_turns(edit rota: Rota<Int>, count: Size) -> List<Int> {
 
   var picked = List<Int>()
   for turn in 0..count {
-    invariant identical(rota.members, old rota.members)
+    invariant rota.is_valid() and identical(rota.members, old rota.members)
     invariant have_same_terms(rota.ledger.accounts, old rota.ledger.accounts)
     invariant rota.ledger.total == old rota.ledger.total
     invariant if turn == 0 or (old rota).cycle_length() == 0 {
@@ -49,6 +50,7 @@ fn take_turns(edit rota: Rota<Int>, count: Size) -> List<Int> {
 
 // A preview equals the turns that follow, whatever has happened to the rota before.
 fn preview_comes_true(edit rota: Rota<Int>, count: Size) -> Bool {
+  proved require rota.is_valid()
   claim result
 
   foreseen = rota.preview(count)
@@ -57,6 +59,7 @@ fn preview_comes_true(edit rota: Rota<Int>, count: Size) -> Bool {
 
 // Skipping cycles gives everyone the turns, and leaves them the credit, that calling `next` would.
 fn skipping_is_taking_turns(rota: Rota<Int>, cycles: Count) -> Bool {
+  proved require rota.is_valid()
   require cycles * rota.cycle_length() <= Size.max_items()
   claim succeeds and result
 
@@ -71,6 +74,8 @@ fn skipping_is_taking_turns(rota: Rota<Int>, cycles: Count) -> Bool {
 // Whatever changes have been made, nobody's credit is beyond 3/2 * (n - 1) turns either way, if
 // there have been up to n members at once.
 pub proof fn credit_never_drifts(rota: Rota<Int>, member: Int) {
+  require rota.is_valid()
+
   spec half_turns = 3 * (rota.most_members() - 1)
   claim if rota.account(member) is some(account) {
     -half_turns * rota.ledger.unit <= 2 * account.credit <= half_turns * rota.ledger.unit
@@ -83,6 +88,7 @@ pub proof fn credit_never_drifts(rota: Rota<Int>, member: Int) {
 // A member can't clear its debt by leaving and coming straight back, under its own name or a new
 // one.
 fn newcomer_takes_over(edit rota: Rota<Int>, leaver: Int, newcomer: Int, weight: Int) {
+  proved require rota.is_valid()
   claim if succeeds and (newcomer == leaver or (old rota).own_credit(newcomer) is none) {
     (old rota).account(leaver) is some(was)
       and rota.account(newcomer) is some(now)
@@ -98,6 +104,7 @@ fn newcomer_takes_over(edit rota: Rota<Int>, leaver: Int, newcomer: Int, weight:
 // The turns that follow a rename are those that would have followed, with the new name in place of
 // the old, and they leave everyone the same credit.
 fn rename_keeps_turns(rota: Rota<Int>, member: Int, name: Int, count: Size) -> Bool {
+  proved require rota.is_valid()
   claim if succeeds { result }
 
   var steady = copy rota, renamed = copy rota
@@ -124,6 +131,8 @@ fn name_after(change: Change, member: Int) -> Int {
 
 // Makes a change, unless it's refused, and returns whether it was made.
 fn try_change(edit rota: Rota<Int>, change: Change) -> Bool {
+  proved require rota.is_valid()
+  claim rota.is_valid()
   claim if (old rota).is_fresh() { rota.is_fresh() }
   claim rota.ledger.unit == old rota.ledger.unit
   claim every member: Int {
@@ -155,7 +164,7 @@ fn changes_after_a_turn(
   changes: [Change],
   member: Int,
 ) -> (Rota<Int>, Rota<Int>, Int) {
-  proved require rota.cycle_length() > 0
+  proved require rota.is_valid() and rota.cycle_length() > 0
 
   // Whoever leaves, comes back, joins or is renamed between two turns, a member that's there for
   // both neither gains nor loses credit by it.
@@ -169,6 +178,7 @@ fn changes_after_a_turn(
   _ = rota.next()
   var changed = copy rota, name = member
   for change in changes {
+    invariant changed.is_valid()
     invariant if rota.account(member) is some(was) { changed.own_credit(name) == was.credit }
 
     if try_change(edit changed, change) { name = name_after(change, name) }
@@ -179,7 +189,7 @@ fn changes_after_a_turn(
 
 // Makes a new rota, and tries these changes on it.
 fn rota_after(changes: [Change]) -> Rota<Int> {
-  claim result.is_fresh()
+  claim result.is_valid() and result.is_fresh()
 
   var rota = Rota<Int>.new()
   for change in changes { _ = try_change(edit rota, change) }
@@ -208,7 +218,7 @@ fn turns_after_changes(changes: [Change], count: Size) -> (Rota<Int>, List<Int>)
 }
 
 fn take_first_turns(edit rota: Rota<Int>, count: Size) -> List<Int> {
-  proved require rota.is_fresh()
+  proved require rota.is_valid() and rota.is_fresh()
   spec total = (old rota).cycle_length()
   claim result.size == if total > 0 { count } else { 0 }
   claim every at, account in old rota.ledger.accounts {
@@ -255,7 +265,7 @@ fn turns_from_fresh_start(weights: [Count], count: Size) -> List<Int> {
     invariant rota.members.size == member and rota.ledger.vacated.size == 0
     invariant rota.ledger.total == weights[..member].sum()
       and rota.ledger.room() == Int.max_value() - rota.ledger.total
-    invariant not rota.ledger.is_prepared()
+    invariant rota.is_valid() and not rota.ledger.is_prepared()
     invariant every at in 0..member {
       rota.members.key_at(at) == at and rota.ledger.accounts[at] == Account { weight: weights[at] }
     }
@@ -272,8 +282,10 @@ fn turns_from_fresh_start(weights: [Count], count: Size) -> List<Int> {
 
 // Saves a rota and restores it, apart from writing and reading the JSON.
 fn restarted(rota: Rota<Int>) -> Rota<Int> {
+  proved require rota.is_valid()
+
   // What's saved is never refused.
-  claim succeeds
+  claim succeeds and result.is_valid()
 
   // The same members are there or removed, in the same order, and with the same replacements.
   claim if succeeds {
@@ -303,6 +315,7 @@ fn restarted(rota: Rota<Int>) -> Rota<Int> {
 
 // A restart never changes who gets the turns that follow, or the credit that they leave.
 fn restart_keeps_turns(rota: Rota<Int>, count: Size) -> Bool {
+  proved require rota.is_valid()
   claim succeeds and result
 
   var steady = copy rota, restored = restarted(rota)
@@ -326,4 +339,67 @@ fn restart_keeps_turns(rota: Rota<Int>, count: Size) -> Bool {
   turns == expected
     and (turns.is_empty() or restored.ledger.unit == steady.ledger.unit)
     and restored.ledger.accounts == steady.ledger.accounts
+}
+
+type Call =
+  | new
+  | add
+  | remove
+  | rename
+  | set_weight
+  | suspend
+  | resume
+  | next
+  | preview
+  | skip_cycles
+  | cycle_length
+  | member_list
+  | status
+  | save
+  | restore(List<u8>)
+
+// No call panics, whatever its arguments are. test/sources.sh checks that each call is here.
+fn make_call<Member: Key + Copy + Owned + Json>(
+  edit rota: Rota<Member>,
+  call: Call,
+  members: [Member; 2],
+  number: Int,
+) {
+  proved require rota.is_valid()
+  claim never panics
+  claim rota.is_valid()
+
+  match call {
+    :new => rota = Rota<Member>.new()
+    :add => rota.add(members[0], number)
+    :remove => rota.remove(members[0])
+    :rename => rota.rename(members[0], members[1])
+    :set_weight => rota.set_weight(members[0], number)
+    :suspend => rota.suspend(members[0])
+    :resume => rota.resume(members[0])
+    :next => _ = rota.next()
+    :preview => if Size.of(number) is some(count) { _ = rota.preview(count) }
+    :skip_cycles => if number >= 0 { _ = rota.skip_cycles(number) }
+    :cycle_length => _ = rota.cycle_length()
+    :member_list => _ = rota.member_list()
+    :status => _ = rota.status(members[0])
+    :save => _ = rota.save()
+    :restore(text) => rota = Rota<Member>.restore(text)
+  }
+}
+
+// Generic code is proved for the types that it's called with.
+fn no_call_panics(
+  edit numbered: Rota<Int>,
+  edit named: Rota<Text>,
+  call: Call,
+  ids: [Int; 2],
+  names: [Text; 2],
+  number: Int,
+) {
+  proved require numbered.is_valid() and named.is_valid()
+  claim never panics
+
+  make_call(edit numbered, call, ids, number)
+  make_call(edit named, call, names, number)
 }

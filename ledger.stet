@@ -1,7 +1,8 @@
 // Everyone's weight and credit, by position.
 //
-// A function with a `proved require` is `internal`, here and in the other modules. If one were
-// `pub`, each user's release would prove Rota's claims again for its own members, which can fail.
+// A function with a `proved require` is never `pub`, and Rota never calls one, here or in the other
+// modules. A user's release would have to prove it again for its own members, which can fail. So a
+// function tests what only a valid rota gives it, and laws.stet proves that those tests pass.
 
 import ./accounts {
   Account, Unit, Weight, active_sum, credit_sum, credits_of, deal, have_same_terms,
@@ -56,22 +57,18 @@ type Phase = changed | fresh | carrying
 pub fn Ledger.new() -> Ledger { Ledger {} }
 
 // Returns a ledger with these accounts, or none if their credit couldn't be kept within the limit.
-internal fn Ledger.restored(
-  take accounts: List<Account>,
-  take vacated: List<Account>,
-  unit: Unit,
-) -> Ledger? {
-  proved require accounts.sum(account => account.weight) <= Int.max_value()
-  proved require have_no_terms(vacated)
-  spec credits = credits_of(old accounts) + credits_of(old vacated)
+pub fn Ledger.restored(take accounts: List<Account>, left_behind: [i128], unit: Unit) -> Ledger? {
+  spec credits = credits_of(old accounts) + limit.exact(left_behind)
   claim (result is not none) == (credits.size <= max_accounts and is_bounded(credits, unit))
   claim if result is some(ledger) {
     ledger.accounts == old accounts
-      and ledger.vacated == old vacated
+      and credits_of(ledger.vacated) == limit.exact(left_behind)
       and ledger.unit == unit
       and ledger.is_prepared() == (ledger.total > 0 and unit % ledger.total == 0)
   }
 
+  vacated = left_behind.map(credit => Account { weight: 0, credit })
+  prove credits_of(vacated) == limit.exact(left_behind)
   if accounts.size + vacated.size > max_accounts { return none }
   all = (accounts + vacated).map(account => account.credit)
   prove limit.exact(all) == credits
@@ -82,8 +79,8 @@ internal fn Ledger.restored(
   for at, account in accounts {
     invariant total == active_sum(accounts[..at]) and total <= full_total
 
+    full_total = full_total.checked_add(account.weight) else panic("the weights fit in an Int")
     total += account.active_weight()
-    full_total += account.weight
   }
 
   // A unit that suits the weights is kept, as the ledger that was saved would have kept it.
@@ -128,10 +125,8 @@ pub fn Ledger.room(self) -> Weight {
 
 // Opens an account, with the credit of the vacated one at `vacancy`. That's none only if there are
 // no vacated accounts.
-internal fn Ledger.add(edit self, weight: Weight, vacancy: Size?) {
+pub fn Ledger.add(edit self, weight: Weight, vacancy: Size?) {
   require weight <= @room()
-  proved require if vacancy is some(at) { at < @vacated.size } else { @vacated.is_empty() }
-  proved require @accounts.size < max_accounts
   claim @unit == old @unit
   claim if vacancy is some(at) {
     @accounts == old @accounts + [Account { weight, credit: (old @vacated)[at].credit }]
@@ -140,6 +135,13 @@ internal fn Ledger.add(edit self, weight: Weight, vacancy: Size?) {
     @accounts == old @accounts + [Account { weight, credit: 0 }] and @vacated.is_empty()
   }
 
+  has_place = if vacancy is some(at) {
+    at < @vacated.size
+  } else {
+    @vacated.is_empty() and @accounts.size < max_accounts
+  }
+
+  if not has_place { panic("a newcomer has a place") }
   credit = if vacancy is some(at) { @vacated.remove(at).credit } else { 0 }
   @accounts.push(Account { weight, credit })
   @total += weight
@@ -171,8 +173,8 @@ pub fn Ledger.change(edit self, at: Size, weight: Weight, is_suspended: Bool) {
 }
 
 // Gives each of two accounts the other's credit.
-internal fn Ledger.swap_credit(edit self, first: Size, second: Size) {
-  proved require first < second < @accounts.size
+pub fn Ledger.swap_credit(edit self, first: Size, second: Size) {
+  require first < second < @accounts.size
   spec before = old @accounts
   claim @unit == old @unit and @vacated == old @vacated
   claim @accounts

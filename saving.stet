@@ -13,7 +13,8 @@ pub fn Rota.restore<Member: Key + Copy + Owned + Json>(text: [u8]) -> Rota<Membe
 }
 
 fn Rota.snapshot(self) -> Snapshot<Member> {
-  claim @is_shown_by(result) and result.denominator == @ledger.unit_to_save()
+  claim if @is_valid() { @is_shown_by(result) }
+  claim result.denominator == @ledger.unit_to_save()
 
   var members = List.filled_by(@members.size, at => {
     account = @ledger.accounts[in_range(at, @ledger.accounts.size)]
@@ -27,7 +28,8 @@ fn Rota.snapshot(self) -> Snapshot<Member> {
   })
 
   for owner, newcomer in @stand_ins {
-    invariant members.size == @members.size and every at, present in members {
+    invariant members.size == @members.size
+    invariant not @is_valid() or every at, present in members {
       @has_terms_of(at, present) and every other: Member {
         (present.replaces == some(other))
           == (not _rest.has(other) and @stand_ins.get(other) == some(present.member))
@@ -49,7 +51,8 @@ fn Rota.snapshot(self) -> Snapshot<Member> {
 fn rota_from<Member: Key + Copy + Owned>(snapshot: Snapshot<Member>) -> Rota<Member>
     fails RestoreProblem {
   claim if succeeds {
-    result.is_shown_by(snapshot)
+    result.is_valid()
+      and result.is_shown_by(snapshot)
       and result.ledger.unit == snapshot.denominator
       and result.ledger.is_prepared()
         == (result.ledger.total > 0 and result.ledger.unit % result.ledger.total == 0)
@@ -133,9 +136,9 @@ fn ledger_from<Member>(snapshot: Snapshot<Member>) -> Ledger fails RestoreProble
   }
 
   if snapshot.denominator <= 0 { fail :impossible_credit }
-  vacated = snapshot.removed.map(gone => Account { weight: 0, credit: gone.credit })
-  prove credits_of(accounts) + credits_of(vacated) == snapshot.credits()
-  Ledger.restored(accounts, vacated, snapshot.denominator) else fail :impossible_credit
+  left_behind = snapshot.removed.map(gone => gone.credit)
+  prove credits_of(accounts) + limit.exact(left_behind) == snapshot.credits()
+  Ledger.restored(accounts, left_behind, snapshot.denominator) else fail :impossible_credit
 }
 
 // Whether a snapshot has just this rota's members, removed members and replacements, in their order

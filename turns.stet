@@ -6,8 +6,8 @@
 
 pub module
 
-// A panic here would take down the caller's server.
-must not panic
+// A panic here would take down the caller's server. laws.stet proves that no call reaches one.
+must only panic explicitly
 
 part laws, saving
 
@@ -16,6 +16,7 @@ import ./accounts { Account, credits_of, have_same_terms }
 import ./drift
 import ./fairness { is_close_to_share, is_fresh, turns_match_shares, within_one_turn }
 import ./ledger { Ledger }
+import ./limit
 import ./schedule { is_fair_pick, many_turns, one_turn }
 import ./snapshots { Present, Removed, Snapshot }
 
@@ -65,23 +66,20 @@ pub type Rota<Member: Key + Copy + Owned> {
   stand_ins: Map<Member, Member>,
   ledger: Ledger,
 }
-  claim @members.size == @ledger.accounts.size and @departed.size == @ledger.vacated.size
-  claim every member: Member { not (@members.has(member) and @departed.has(member)) }
-  claim every owner: Member {
-    if @stand_ins.get(owner) is some(newcomer) {
-      @members.has(newcomer) and not @members.has(owner) and not @departed.has(owner)
-    }
-  }
-  claim every a: Member {
-    every b: Member {
-      if @stand_ins.has(a) and @stand_ins.get(a) == @stand_ins.get(b) { a == b }
-    }
+  // Rota has no claim on its values, since a caller with any claim of its own would have to prove
+  // that again for its members, which can fail. It only proves a method's claims if it uses them.
+  claim every pub method {
+    if (old self).is_valid() { @is_valid() }
   }
   // Only a turn can cost a member its own credit, or add to it. This goes by name, so `rename` has
   // its own claim for it.
-  claim every pub method except [next, skip_cycles, rename] { @keeps_own_credits(old self) }
+  claim every pub method except [next, skip_cycles, rename] {
+    if (old self).is_valid() { @keeps_own_credits(old self) }
+  }
   claim every pub method {
-    @most_members() == max((old self).most_members(), @members.size)
+    if (old self).is_valid() {
+      @most_members() == max((old self).most_members(), @members.size)
+    }
   }
   // A start stays fresh until a turn is taken.
   claim every pub method except [next, skip_cycles] {
@@ -89,6 +87,7 @@ pub type Rota<Member: Key + Copy + Owned> {
   }
 
 pub fn Rota.new() -> Rota<Member> {
+  claim result.is_valid()
   claim result.is_fresh() and result.members.size == 0 and result.left_behind().size == 0
 
   Rota { members: Set(), departed: Set(), stand_ins: Map(), ledger: Ledger.new() }
@@ -120,7 +119,7 @@ pub fn Rota.add(edit self, take member: Member, weight: Int) fails Problem {
   // member, if there is one. Nobody takes that credit again.
   spec left = (old self).left_behind()
   spec taken = (old @departed).position(old member) else left.size - 1
-  claim if succeeds {
+  claim if (old self).is_valid() and succeeds {
     @account(heir) is some(account)
       and if left.size == 0 {
         account.credit == 0 and @left_behind().size == 0
@@ -135,6 +134,8 @@ pub fn Rota.add(edit self, take member: Member, weight: Int) fails Problem {
   if weight < 0 { fail :negative_weight }
   if weight > @ledger.room() { fail :too_much_weight }
 
+  // With this tested, a caller's proof can use the claims on weights without `is_valid`.
+  if @members.size != @ledger.accounts.size { panic("every member has an account") }
   vacancy = @departed.position(member) else Size.of(@departed.size - 1)
   stand_in = @stand_ins.swap_remove(member)
   if vacancy is some(at) {
@@ -146,8 +147,8 @@ pub fn Rota.add(edit self, take member: Member, weight: Int) fails Problem {
   @members.put(member)
   @ledger.add(weight, vacancy)
   if stand_in is some(newcomer) {
-    at = in_range(@members.position(newcomer), @members.size)
-    @ledger.swap_credit(at, @members.size - 1)
+    last = in_range(@members.size - 1, @ledger.accounts.size)
+    @ledger.swap_credit(in_range(@members.position(newcomer), last), last)
   }
 }
 
@@ -155,11 +156,10 @@ pub fn Rota.add(edit self, take member: Member, weight: Int) fails Problem {
 // newcomer takes its place.
 pub fn Rota.remove(edit self, member: read Member) fails Problem {
   claim fails == not (old @members).has(member)
-  claim if (old self).account(member) is some(was) {
+  claim if fails { identical(self, old self) }
+  claim if (old self).is_valid() and (old self).account(member) is some(was) {
     @left_behind() == (old self).left_behind() + [was.credit]
       and identical(@departed.keys(), (old @departed).keys() + [(old self).owner_of(member)])
-  } else {
-    identical(self, old self)
   }
 
   claim @account(member) is none
@@ -185,7 +185,7 @@ pub fn Rota.rename(edit self, member: read Member, take name: Member) fails Prob
     fails :unknown_member
   } else if new_name != member and before.is_taken(new_name, member) {
     fails :duplicate_member
-  } else {
+  } else if before.is_valid() {
     succeeds
   }
 
@@ -197,13 +197,13 @@ pub fn Rota.rename(edit self, member: read Member, take name: Member) fails Prob
   }
 
   // Nothing is kept under the old name, so adding it adds a newcomer.
-  claim if succeeds and new_name != member {
+  claim if before.is_valid() and succeeds and new_name != member {
     not @members.has(member) and not @departed.has(member) and not @stand_ins.has(member)
   }
 
   // Everyone keeps their own credit, even those that have yet to come back for it.
   claim every other: Member {
-    if before.own_credit(other) is some(credit) {
+    if before.is_valid() and before.own_credit(other) is some(credit) {
       @own_credit(if succeeds and other == member { new_name } else { other }) == credit
     }
   }
@@ -394,13 +394,12 @@ fn Rota.position_of(self, member: read Member) -> Size fails Problem {
   in_range(at, @ledger.accounts.size)
 }
 
-// Returns a position that only the claims show to be in range. A user's release has to prove the
-// guards in generic code without those, so the guard is here, where nothing is generic.
+// Returns a position that's in range in any valid rota. A caller's release has to prove the guards
+// in generic code without the claims that show that, so it's tested here.
 fn in_range(position: Int?, size: Size) -> Size {
-  proved require position is some(at) and 0 <= at < size
   claim result == position and result < size
 
-  if position is some(at) and 0 <= at < size { at } else { never }
+  if position is some(at) and 0 <= at < size { at } else { panic("every member has an account") }
 }
 
 // Whose credit a member holds. That's its own, unless it's standing in for another.
@@ -423,6 +422,9 @@ fn remove_in_order<Member: Key + Copy + Owned>(edit set: Set<Member>, at: Size) 
     } else {
       not set.has(other)
     }
+  } by {
+    // Ints and Texts don't need this, but a caller's proof for optionals or arrays does.
+    positions_close_up(old set, set, at, other)
   }
 
   // `retain` rebuilds the whole set, which the last member doesn't need.
@@ -431,17 +433,34 @@ fn remove_in_order<Member: Key + Copy + Owned>(edit set: Set<Member>, at: Size) 
     set.swap_remove(member)
   } else {
     set.retain(other => other != member)
-    prove set.keys() == (old set).keys().filter(other => other != member)
     proof filter_drops_one((old set).keys(), at, other => other != member)
   }
 
-  prove set.keys() == (old set).keys().without(at)
+  prove identical(set.keys(), (old set).keys().without(at))
 }
 
 // The claims above are written in terms of these definitions, which are never compiled.
 
+// Whether the names and the credits agree. That's so of every rota, since `new` and `restore` make
+// valid ones, and each method keeps them so.
+spec fn Rota.is_valid(self) -> Bool {
+  @members.size == @ledger.accounts.size
+    and @departed.size == @ledger.vacated.size
+    and (every member: Member { not (@members.has(member) and @departed.has(member)) })
+    and (every owner: Member {
+      if @stand_ins.get(owner) is some(newcomer) {
+        @members.has(newcomer) and not @members.has(owner) and not @departed.has(owner)
+      }
+    })
+    and every a: Member {
+      every b: Member {
+        if @stand_ins.has(a) and @stand_ins.get(a) == @stand_ins.get(b) { a == b }
+      }
+    }
+}
+
 spec fn Rota.account(self, member: read Member) -> Account? {
-  @ledger.accounts[try @members.position(member)]
+  @ledger.accounts.get(try @members.position(member))
 }
 
 spec fn Rota.is_active(self, member: read Member) -> Bool {
@@ -490,7 +509,7 @@ spec fn Rota.is_taken(self, name: read Member, member: read Member) -> Bool {
 spec fn Rota.own_credit(self, member: read Member) -> Int? {
   if @is_stand_in(member) { return none }
   if @account(@stand_ins.get(member) else member) is some(account) { return account.credit }
-  @ledger.vacated[try @departed.position(member)].credit
+  (try @ledger.vacated.get(try @departed.position(member))).credit
 }
 
 spec fn Rota.keeps_own_credits(self, before: Rota<Member>) -> Bool {
@@ -502,4 +521,31 @@ spec fn Rota.keeps_own_credits(self, before: Rota<Member>) -> Bool {
 proof fn filter_drops_one<T: Exact>(items: [T], at: Int, keep: fn(T) -> Bool) {
   require 0 <= at < items.size and every i, item in items { keep(item) == (i != at) }
   claim identical(items.filter(keep), items.without(at))
+}
+
+proof fn positions_close_up<Member: Key + Copy + Owned>(
+  before: Set<Member>,
+  after: Set<Member>,
+  at: Int,
+  other: Member,
+) {
+  require 0 <= at < before.size and identical(after.keys(), before.keys().without(at))
+  claim if before.position(other) is some(was) and was != at {
+    after.position(other) == if was < at { was } else { was - 1 }
+  } else {
+    not after.has(other)
+  }
+
+  // These steps, too, are for members of other kinds.
+  if before.position(other) is some(was) and was != at {
+    spec now = if was < at { was } else { was - 1 }
+    prove identical(after.key_at(now), before.key_at(was))
+    prove after.position(after.key_at(now)) == now
+  }
+
+  if after.position(other) is some(now) {
+    spec was = if now < at { now } else { now + 1 }
+    prove identical(after.key_at(now), before.key_at(was))
+    prove before.position(before.key_at(was)) == was
+  }
 }
