@@ -43,3 +43,75 @@ test "a reload of many members is quick if one leaves" {
   reload(edit rota, List.filled_by(size, id => ("{id + 1}", 1)))
   expect spell(edit rota, 3) == "1 2 3"
 }
+
+type Name = Int where 0 <= it <= 4
+
+// Two heavy members are too much, so a weight has to go down before another goes up.
+table Weight | value: Int {
+  negative   | -1
+  zero       | 0
+  one        | 1
+  two        | 2
+  five       | 5
+  heavy      | 1 << 62
+}
+
+type Step = reload(Map<Name, Weight>) | suspend(Name) | resume(Name) | next
+
+// Reloads, and checks it against what the rota said before. `at_last_turn` has everyone's credit as
+// the last turn left it, and `known` has everyone that has been a member.
+fn check_reload(
+  edit rota: Rota<Text>,
+  list: [(Text, Int)],
+  at_last_turn: Map<Text, F64>,
+  known: Set<Text>,
+) {
+  before = copy rota
+  weights = Map.of_pairs(list)
+  if list.any(((_, weight)) => weight < 0) or list.count(((_, weight)) => weight == 1 << 62) > 1 {
+    expect reload(edit rota, list) fails turns.Problem
+    expect rota.save() == before.save()
+    return
+  }
+
+  reload(edit rota, list)
+  staying = before.member_list().filter(member => weights.has(member))
+  newcomers = weights.keys().filter(member => not staying.has(member))
+  expect rota.member_list() == staying + newcomers
+  for member, weight in weights {
+    now = rota.status(member) else panic("it's in the list")
+    expect now.weight == weight
+    expect now.is_suspended == (before.status(member)?.is_suspended else false)
+    if at_last_turn.get(member) is some(credit) {
+      expect now.credit == credit
+    } else if before.status(member) is some(was) and now.credit != was.credit {
+      // It held the credit of a member that has now come back for it.
+      expect newcomers.any(back => known.has(back) and rota.status(back)?.credit == was.credit)
+    }
+  }
+
+  once = rota.save()
+  reload(edit rota, list.reversed())
+  expect rota.save() == once
+}
+
+test "a reload changes just what the list does, or nothing if it's refused" (steps: List<Step>) {
+  var rota = rota_of([("0", 5), ("1", 3), ("2", 2)])
+  var at_last_turn = Map<Text, F64>(), known = Set.of(rota.member_list())
+  for step in [:next] + steps {
+    match step {
+      :reload(weights) => {
+        list = weights.map((name, weight) => ("{name}", weight.value))
+        check_reload(edit rota, list, at_last_turn, known)
+        known.extend(rota.member_list())
+      }
+      :suspend(name) => rota.suspend("{name}") catch :unknown_member {}
+      :resume(name) => rota.resume("{name}") catch :unknown_member {}
+      :next => if rota.next() is not none {
+        at_last_turn = Map.of(rota.member_list(), member => {
+          (member, rota.status(member)?.credit else panic("it's in the list"))
+        })
+      }
+    }
+  }
+}
