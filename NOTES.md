@@ -1,7 +1,14 @@
 # Notes
 
 ## Open questions about the spec
-None.
+- **Who has the credit when a reload brings back a member that was replaced since the last turn?** Add
+  a 1 and b 1, and take a turn. Reload with b and c, so that c takes over a's -1/2, and then with a, b
+  and c. Rule 5 gives the -1/2 to a, which is there for both turns. "Reloading never changes the credit
+  of a member that stays" gives it to c. They can't both have it, so rule 5 wins, and c has 0. Otherwise
+  a could lose its credit, or its debt, by being left off a list for a moment.
+- **Does a reload have to be quick when many removed members come back?** Few leave in such a reload,
+  but each that comes back costs what README.md gives for `add`: 3.5 s for 30,000, as their leaving did.
+  No order of calls avoids that. The package would have to keep removed members' credit another way.
 
 ## Decisions
 The owner has settled these.
@@ -59,6 +66,8 @@ The owner has settled these.
     ordinary build.
 14. A rename changes nobody's turns or credit. The turns that follow are those that would have
     followed, with the new name in place of the old.
+15. Reloading as README.md shows never changes the credit or the suspension of a member that stays,
+    except where rule 5 has a newcomer give back the credit that it holds.
 
 ## Other rules
 - Of two turns that fall due at the same time, the heavier member's goes first, and then that of the

@@ -64,14 +64,66 @@ Cycles still come to match the weights. NOTES.md has an example.
 
 A removed member's credit is kept for it. A newcomer replaces the last member that was removed and
 hasn't come back or been replaced, and takes over its credit, or else starts with none. A replacement
-is final only once a turn is taken. So you can reload your members by removing them all and adding
-the new list, in any order. Those that were there at the last turn keep their own credit, but any that
-were suspended have to be suspended again. For a member that will miss some turns and then return, use
+is final only once a turn is taken. A member that comes back before then has its own credit, but isn't
+suspended, and goes last in the order. For a member that will miss some turns and then return, use
 `suspend`, since a newcomer could take its credit if it's removed.
 
 Credit is an exact fraction while it has a common denominator that's a multiple of the cycle length
 and fits in an Int. Otherwise the first turn after a change rounds each credit toward 0, by less than
 n / 2^62 of a turn.
+
+## Reloading members
+To take a new list of members, change only what differs, as demo/reload.stet does.
+
+```stet
+import lib/turns { Rota }
+
+fn reload(edit rota: Rota<Text>, list: [(Text, Int)]) {
+  // A bad list is refused here, before anything has changed.
+  var wanted = Rota<Text>.new()
+  for (member, weight) in list { wanted.add(member, weight) }
+
+  // Weights go down before any go up, so that they never add up to too much on the way.
+  for member in rota.member_list() {
+    if wanted.status(member) is some(new) {
+      if rota.status(member) is some(now) and new.weight < now.weight {
+        rota.set_weight(member, new.weight)
+      }
+    } else {
+      rota.remove(member)
+    }
+  }
+
+  for (member, weight) in list {
+    if rota.status(member) is none {
+      rota.add(member, weight)
+    } else {
+      rota.set_weight(member, weight)
+    }
+  }
+}
+
+fn main() {
+  var backends = Rota<Text>.new()
+  reload(edit backends, [("a", 1), ("b", 1)])
+  backends.suspend("b")
+  reload(edit backends, [("b", 3), ("a", 1)])
+  Console.print(backends.preview(4).join(" "))  // a a a a
+  backends.resume("b")
+  Console.print(backends.preview(4).join(" "))  // b a b b
+}
+```
+
+Members on both lists keep their credit, suspension and place in the order, and take their new weight.
+Those that aren't on the new list are removed, in the order they were added, and newcomers are then
+added, in the list's order. An unchanged list changes nothing, and nor does one that's refused.
+
+There's one exception. If a member has been replaced since the last turn, and a reload brings it back,
+it takes its own credit back from the newcomer that held it, even if that newcomer stays.
+
+The time is in proportion to the number of members, at about 10 ms for 30,000. But each member that
+leaves costs a `remove`, and one that comes back while its credit is kept can cost as much. So a reload
+in which 30,000 leave takes about 3.5 s, and so does one that brings them all back.
 
 ## Saving and restoring
 A job that starts fresh on each run would starve its light members. This one, which is demo/job.stet,
@@ -265,6 +317,7 @@ how long a call takes.
 - The JSON of a save: that it has the format above, that it reads back, and which texts are refused as
   `:not_a_save` or `:unknown_version`.
 - That changes after a restart, and the turns after those, go exactly as they would have without it.
+- That reloading as shown above does what it says. demo/reload.tests checks drawn runs of reloads.
 - That a separate project can release a program that uses the package, and gets the same answers as
   from its ordinary build. slow/release.sh tries the examples above, and every call with 19 kinds of
   member, saving 16 of them, both with claims in the program and without. It's run by hand.

@@ -2,8 +2,28 @@
 import turns { Rota }
 
 fn reload(edit rota: Rota<Text>, list: [(Text, Int)]) {
-  for member in rota.member_list() { rota.remove(member) }
-  for (member, weight) in list { rota.add(member, weight) }
+  // A bad list is refused here, before anything has changed.
+  var wanted = Rota<Text>.new()
+  for (member, weight) in list { wanted.add(member, weight) }
+
+  // Weights go down before any go up, so that they never add up to too much on the way.
+  for member in rota.member_list() {
+    if wanted.status(member) is some(new) {
+      if rota.status(member) is some(now) and new.weight < now.weight {
+        rota.set_weight(member, new.weight)
+      }
+    } else {
+      rota.remove(member)
+    }
+  }
+
+  for (member, weight) in list {
+    if rota.status(member) is none {
+      rota.add(member, weight)
+    } else {
+      rota.set_weight(member, weight)
+    }
+  }
 }
 
 fn main() {

@@ -35,6 +35,32 @@ test "reloading one list twice leaves the newcomers their credits" {
   expect spell(edit rota, 8) == "c d c e c d c e"
 }
 
+test "a bad list is refused, and changes nothing" {
+  var rota = rota_of([("a", 5), ("b", 2)])
+  before = rota.save()
+  expect reload(edit rota, [("b", 1), ("b", 3)]) fails :duplicate_member
+  expect reload(edit rota, [("b", 1), ("c", -1)]) fails :negative_weight
+  expect reload(edit rota, [("b", 1), ("c", Int.max_value())]) fails :too_much_weight
+  expect rota.save() == before
+}
+
+test "weights that fit are taken, whichever is listed first" {
+  heavy = Int.max_value() - 1
+  var rota = rota_of([("a", 1), ("b", heavy)])
+  reload(edit rota, [("a", heavy), ("b", 1)])
+  expect spell(edit rota, 1) == "a"
+}
+
+// NOTES.md gives this case.
+test "a member that's back before the next turn takes its credit back from a newcomer" {
+  var rota = rota_of([("a", 1), ("b", 1)])
+  expect spell(edit rota, 1) == "a"
+  reload(edit rota, [("b", 1), ("c", 1)])
+  expect credits(rota) == [0.5, -0.5]
+  reload(edit rota, [("a", 1), ("b", 1), ("c", 1)])
+  expect rota.member_list() == ["b", "c", "a"] and credits(rota) == [0.5, 0.0, -0.5]
+}
+
 // If the time went by the square of the members, the larger size would run far past a test's limit.
 test "a reload of many members is quick if one leaves" {
   size = each(30_000, 300_000)

@@ -41,6 +41,10 @@ expect_of_both 'a b a a b a a
 a
 b'
 
+readme_example 2 | build_both
+expect_of_both 'a a a a
+b a b b'
+
 build_both < "$package/slow/callers/numbers.stet.in"
 expect_of_both 'preview [1, 2, 1, 3, 1, 2, 1, 2, 1, 3]
 turns [1, 2, 1]
@@ -93,7 +97,7 @@ expect_of_both 'done'
 # The job has to be allowed to edit its save.
 awk '{ print } /^limits / { print "  may edit rota.json" }' package.stet > "$work/package.stet"
 mv "$work/package.stet" package.stet
-readme_example 2 | build_both
+readme_example 3 | build_both
 for job in tmp/main out/main; do
   expect_output $job "$(printf '%s\n' a b a a a a a a a a)"
   expect_output $job "$(printf '%s\n' a c a a a a a a a a)"

@@ -27,4 +27,13 @@ for call in $(sed -n 's/^pub fn Rota\.\([a-z_0-9]*\).*/\1/p' *.stet); do
     || complain "make_call doesn't call $call"
 done
 
+# Users copy the README's examples, and the tests run those in demo/.
+readme=$(sed 's|^import lib/turns|import turns|' README.md)
+for demo in demo/reload.stet demo/job.stet; do
+  case $readme in
+    *"$(tail -n +2 $demo)"*) ;;
+    *) complain "README.md doesn't show $demo as it is" ;;
+  esac
+done
+
 exit $status
