@@ -49,3 +49,86 @@ test "a suspension that a turn has seen isn't undone by resuming" {
   expect rota.member_list().filter_map(member => rota.status(member)?.credit)
     == [3.0 / 14.0, -7.0 / 10.0, 17.0 / 35.0]
 }
+
+type Id = Int where 0 <= it <= 2
+type Few = Int where 0 <= it <= 3
+
+// Calls that take no turn.
+type Call = suspend(Id) | resume(Id) | set_weight(Id, Few) | preview | skip_nothing
+
+fn numbered(weights: [Int]) -> Rota<Int> {
+  var rota = Rota<Int>.new()
+  for id, weight in weights { rota.add(id, weight) }
+  rota
+}
+
+fn make(edit rota: Rota<Int>, calls: [Call]) {
+  for call in calls {
+    match call {
+      :suspend(id) => rota.suspend(id)
+      :resume(id) => rota.resume(id)
+      :set_weight(id, weight) => rota.set_weight(id, weight)
+      :preview => _ = rota.preview(2)
+      :skip_nothing => _ = rota.skip_cycles(0)
+    }
+  }
+}
+
+fn statuses(rota: Rota<Int>) -> List<turns.Status> {
+  rota.member_list().filter_map(id => rota.status(id))
+}
+
+fn make_and_undo(edit rota: Rota<Int>, calls: [Call]) {
+  before = statuses(rota)
+  make(edit rota, calls)
+  for id, was in before {
+    rota.set_weight(id, was.weight)
+    if was.is_suspended { rota.suspend(id) } else { rota.resume(id) }
+  }
+}
+
+fn active_weights(rota: Rota<Int>) -> List<Int> {
+  statuses(rota).map(status => if status.is_suspended { 0 } else { status.weight })
+}
+
+test "from a fresh start, no changes that are undone slow a skip" (
+  first: List<Call>,
+  rounds: List<(List<Call>, Few)>,
+) {
+  var rota = numbered([1 << 60, (1 << 60) + 1, (1 << 60) + 3])
+  make(edit rota, first)
+  var untouched = copy rota
+  for (calls, turn_count) in rounds {
+    make_and_undo(edit rota, calls)
+    for _ in 0..turn_count { expect rota.next() == untouched.next() }
+    expect rota.skip_cycles(1).values() == active_weights(untouched)
+    expect statuses(rota) == statuses(untouched)
+  }
+}
+
+test "once a cycle has changed no credit, skips are immediate amid turns and undone changes" (
+  history: List<(List<Call>, Few)>,
+  restarts: Bool,
+  undone: [Call; 2],
+) {
+  var rota = numbered([5, 3, 2])
+  for (calls, turn_count) in history {
+    for _ in 0..=turn_count { _ = rota.next() }
+    make(edit rota, calls)
+  }
+
+  for id in 0..3 { rota.set_weight(id, 300_000 + id) }
+  if restarts { rota = Rota<Int>.restore(rota.save()) }
+  loop {
+    before = statuses(rota)
+    if rota.skip_cycles(1).values() == active_weights(rota) { break }
+    expect statuses(rota) != before
+  }
+
+  var untouched = copy rota
+  for _ in 0..3000 {
+    make_and_undo(edit rota, undone)
+    expect rota.next() == untouched.next()
+    expect rota.skip_cycles(1).values() == active_weights(untouched)
+  }
+}
