@@ -29,7 +29,8 @@ The owner has settled these.
 - **Skipping cycles after a change matches the turns exactly,** and so has to play them out. Two
   members with weights of 100,000,000 and 100,000,001 take 1.5 s, and the time grows in proportion to
   the weights. Giving each member count * weight turns would be immediate, but would put off paying
-  back what's owed.
+  back what's owed. But a change that's undone before a turn costs a skip nothing, and skips are
+  immediate again once one has seen the credits repeat.
 - **Of two overdue turns, the one with more credit goes first.** Going by time would put a light
   member's small claim before a heavy member's large one, and let suspensions push credit further.
   Turns are overdue only after changes.
@@ -51,7 +52,7 @@ The owner has settled these.
    there for two turns in a row keeps its credit, whoever leaves, comes back, joins or is renamed
    between them.
 6. A preview is the turns that follow, if nothing changes.
-7. Skipping cycles is the same as taking their turns one by one.
+7. Skipping cycles is the same as taking their turns one by one, however quickly it's done.
 8. Apart from turns and replacements, only rounding alters a credit, and only when and as far as
    README.md says.
 9. Whatever changes are made, credit stays within a limit that depends only on the most members that

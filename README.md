@@ -237,8 +237,14 @@ From a fresh start, or if nobody has any credit, `skip_cycles` is immediate, wha
 the count. Otherwise, after a change, it takes turns one by one until they repeat, usually for two or
 three cycles of the weights in lowest terms. That's a few milliseconds for ten members with weights in
 the thousands, but seconds or more for weights in the billions, and near the limit on weights it will
-never finish. Every later skip that starts with some credit takes at least one such cycle too, even if
-the change was undone before a turn. For this, restoring a rota that has some credit counts as a change.
+never finish. Many small weights can be slow too, since each of those turns looks at every member:
+10,000 members with weights of 1 to 100 took 29 s. For this, restoring a rota that has some credit counts
+as a change.
+
+Once a skip has played a cycle that left every credit as it found it, later skips are immediate until
+the next change or restart, even with turns between them. Suspensions, resumptions and new weights that
+are all undone before the next turn don't count as a change, and never slow a skip. Removing a member
+and adding it back does count.
 
 Saving and restoring 100,000 members, with 50,000 removed ones, takes about 0.2 s in all.
 
@@ -312,6 +318,7 @@ how long a call takes.
   every member is active and every removed one has been replaced.
 - That the picks stay with those of a rota that never rounds. They can differ only where the rounding
   so far could decide between two members.
+- That a skip is immediate when "What it costs" says so.
 - That removed members don't slow down a turn, unless it's the first after a change.
 - Which `Problem` a refused call fails with, other than `rename`.
 - The JSON of a save: that it has the format above, that it reads back, and which texts are refused as

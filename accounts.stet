@@ -17,6 +17,13 @@ pub fn Account.active_weight(self) -> Weight {
   if @is_suspended { 0 } else { @weight }
 }
 
+pub fn active_weights(accounts: [Account]) -> List<Weight> {
+  claim result.size == accounts.size
+  claim every at, account in accounts { result[at] == account.active_weight() }
+
+  accounts.map(account => account.active_weight())
+}
+
 // A turn becomes available when its member isn't ahead, and falls due when it's a whole turn
 // behind.
 fn Account.is_waiting(self, unit: Unit) -> Bool { 0 <= @credit < unit }

@@ -6,14 +6,18 @@
 import ./accounts { Account, Unit, active_sum, credit_sum, deal, have_same_terms }
 import ./schedule { repeats_again, room_lasts, state_of, turns_add_up }
 
-// Leaves the accounts as `count * total` turns would.
-internal fn skip(edit accounts: [Account], total: Int, unit: Unit, count: Int) {
+// Leaves the accounts as `count * total` turns would, and returns whether the credits came to
+// repeat.
+internal fn skip(edit accounts: [Account], total: Int, unit: Unit, count: Int) -> Bool {
   require total > 0 and unit % total == 0 and count >= 0
   proved require total == active_sum(accounts) and state_of(accounts, total, unit).always_has_room()
   proved require count * total <= Int.max_value()
   spec start = state_of(old accounts, total, unit)
   claim state_of(accounts, total, unit) == start.after(count * total)
   claim have_same_terms(accounts, old accounts) and credit_sum(accounts) == credit_sum(old accounts)
+  claim if result {
+    state_of(accounts, total, unit).after(total) == state_of(accounts, total, unit)
+  }
 
   length = round_length(accounts, total)
   rounds = count * (total / length)
@@ -27,9 +31,12 @@ internal fn skip(edit accounts: [Account], total: Int, unit: Unit, count: Int) {
     if accounts == before {
       proof repeats_again(start.after(round * length), length, rounds - round)
       proof turns_add_up(start, round * length, (rounds - round) * length)
-      return
+      proof repeats_again(start.after(round * length), length, total / length)
+      return true
     }
   }
+
+  false
 }
 
 // The fewest turns that could match the weights exactly. For weights of 500 and 200, that's 7.

@@ -4,8 +4,8 @@
 // since for every n, at most n turns fall due within the next n. None of this is compiled.
 
 import ./schedule {
-  Share, State, Turns, earned, is_available, is_due_as_soon, many_turns, one_turn, total_credit,
-  total_weight, turns_add_up,
+  Share, State, earned, is_available, is_due_as_soon, many_turns, one_turn, total_credit,
+  total_weight,
 }
 
 pub spec fn is_fresh(state: State) -> Bool {
@@ -195,58 +195,5 @@ pub proof fn cycle_comes_back(start: State) {
   prove every at, share in start.shares {
     start.after(total).shares[at].credit
       == (share.weight - start.coming(total).count_of(at)) * start.unit
-  }
-}
-
-// The same members and weights, with no credit.
-spec fn restarted(state: State) -> State {
-  State { ..state, shares: state.shares.map(share => Share { weight: share.weight, credit: 0 }) }
-}
-
-// Whether some number of turns from a fresh start lead to this state.
-pub spec fn comes_from_fresh_start(state: State) -> Bool {
-  state.is_ready() and any turns: Turns {
-    turns.count >= 0 and restarted(state).after(turns.count) == state
-  }
-}
-
-proof fn reached(state: State, turns: Turns) {
-  require state.is_ready() and turns.count >= 0 and restarted(state).after(turns.count) == state
-  claim comes_from_fresh_start(state)
-}
-
-pub proof fn no_credit_is_fresh_start(state: State) {
-  require is_fresh(state)
-  claim comes_from_fresh_start(state)
-}
-
-pub proof fn fresh_start_goes_on(state: State) {
-  require comes_from_fresh_start(state)
-  claim comes_from_fresh_start(state.step())
-
-  one_turn(state)
-  prove every turns: Turns {
-    if turns.count >= 0 and restarted(state).after(turns.count) == state {
-      comes_from_fresh_start(state.step())
-    }
-  } by {
-    reached(state.step(), Turns { count: turns.count + 1 })
-  }
-}
-
-// A cycle ends where it began, even if that was partway through another.
-pub proof fn fresh_start_repeats(state: State) {
-  require comes_from_fresh_start(state)
-
-  spec total = total_weight(state.shares)
-  claim state.after(total) == state
-
-  spec start = restarted(state)
-  cycle_comes_back(start)
-  prove every turns: Turns {
-    if turns.count >= 0 and start.after(turns.count) == state { state.after(total) == state }
-  } by {
-    turns_add_up(start, turns.count, total)
-    turns_add_up(start, total, turns.count)
   }
 }

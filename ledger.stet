@@ -5,7 +5,7 @@
 // function tests what only a valid rota gives it, and laws.stet proves that those tests pass.
 
 import ./accounts {
-  Account, Unit, Weight, active_sum, credit_sum, credits_of, deal, have_same_terms,
+  Account, Unit, Weight, active_sum, active_weights, credit_sum, credits_of, deal, have_same_terms,
 }
 import ./carry { is_exact, is_rounding_of }
 import ./cycles
@@ -13,12 +13,11 @@ import ./drift {
   adding_keeps_bound, all_credits, is_bounded, max_accounts, removing_keeps_bound,
   swapping_keeps_bound,
 }
-import ./fairness {
-  comes_from_fresh_start, fresh_start_goes_on, fresh_start_repeats, no_credit_is_fresh_start,
-}
+import ./fairness { cycle_comes_back }
 import ./limit { is_within_limit }
 import ./schedule {
-  State, have_room, many_turns, repeats_again, room_lasts, shares_of, state_of, total_weight,
+  State, have_room, many_turns, repeats_again, room_lasts, shares_of, state_of, state_with,
+  stays_steady, total_weight, with_own_weights,
 }
 
 pub type Ledger {
@@ -37,7 +36,15 @@ pub type Ledger {
 
   // How many parts of credit make one turn.
   pub readonly unit: Unit = 1,
-  phase: Phase = :changed,
+
+  // Whether the unit may not suit the weights. It's left until the next turn, so that a run of
+  // changes costs one conversion, and a change that's undone costs no precision.
+  is_changed: Bool = true,
+
+  // Active weights with which a cycle is known to leave every credit as it found it. They're kept
+  // through other weights until a turn is taken with those, so a change that's undone loses
+  // nothing.
+  steady_weights: List<Weight>? = none,
 }
   claim @accounts.size + @vacated.size <= max_accounts
   claim have_no_terms(@vacated)
@@ -45,14 +52,11 @@ pub type Ledger {
   claim @full_total == @accounts.sum(account => account.weight)
   claim credit_sum(@accounts) + credit_sum(@vacated) == 0
   claim is_bounded(credits_of(@accounts) + credits_of(@vacated), @unit)
-  claim @phase == :changed or (@total > 0 and @unit % @total == 0)
-  claim if @phase == :fresh { comes_from_fresh_start(state_of(@accounts, @total, @unit)) }
-
-// - changed: The unit may not suit the weights. It's left until the next turn, so that a run of
-//   changes costs one conversion, and a change that's undone costs no precision.
-// - fresh: Nobody had any credit when the present weights took effect.
-// - carrying: Somebody did.
-type Phase = changed | fresh | carrying
+  claim @is_changed or (@total > 0 and @unit % @total == 0)
+  claim if @steady_weights is some(weights) {
+    state_with(weights, credits_of(@accounts), @unit).is_steady()
+      and (@is_changed or weights == active_weights(@accounts))
+  }
 
 pub fn Ledger.new() -> Ledger { Ledger {} }
 
@@ -84,20 +88,14 @@ pub fn Ledger.restored(take accounts: List<Account>, left_behind: [i128], unit: 
   }
 
   // A unit that suits the weights is kept, as the ledger that was saved would have kept it.
-  phase: Phase = if total == 0 or unit % total != 0 {
-    :changed
-  } else if have_no_credit(accounts) {
-    :fresh
-  } else {
-    :carrying
+  is_changed = total == 0 or unit % total != 0
+  var steady_weights: List<Weight>? = none
+  if not is_changed and have_no_credit(accounts) {
+    steady_weights = active_weights(accounts)
+    proof no_credit_is_steady(accounts, total, unit)
   }
 
-  prove if phase == :fresh { comes_from_fresh_start(state_of(accounts, total, unit)) } by {
-    prove total_weight(shares_of(accounts)) == total
-    no_credit_is_fresh_start(state_of(accounts, total, unit))
-  }
-
-  Ledger { accounts, vacated, total, full_total, unit, phase }
+  Ledger { accounts, vacated, total, full_total, unit, is_changed, steady_weights }
 }
 
 // The unit to save the credits in. If the next turn would drop the present one, a restored ledger
@@ -109,11 +107,7 @@ pub fn Ledger.unit_to_save(self) -> Unit {
     if result != @unit { drift.no_credit_is_bounded(credits, result) }
   }
 
-  if @phase == :changed and have_no_credit(@accounts) and have_no_credit(@vacated) {
-    1
-  } else {
-    @unit
-  }
+  if @is_changed and have_no_credit(@accounts) and have_no_credit(@vacated) { 1 } else { @unit }
 }
 
 // How much more weight would fit.
@@ -146,7 +140,8 @@ pub fn Ledger.add(edit self, weight: Weight, vacancy: Size?) {
   @accounts.push(Account { weight, credit })
   @total += weight
   @full_total += weight
-  @phase = :changed
+  @is_changed = true
+  @steady_weights = none
   proof adding_keeps_bound(
     credits_of(old @accounts),
     credits_of(old @vacated),
@@ -169,7 +164,8 @@ pub fn Ledger.change(edit self, at: Size, weight: Weight, is_suspended: Bool) {
   @accounts[at] = after
   @total += after.active_weight() - before.active_weight()
   @full_total += after.weight - before.weight
-  if after.active_weight() != before.active_weight() { @phase = :changed }
+  if after.active_weight() != before.active_weight() { @is_changed = true }
+  prove credits_of(@accounts) == credits_of(old @accounts)
 }
 
 // Gives each of two accounts the other's credit.
@@ -185,7 +181,8 @@ pub fn Ledger.swap_credit(edit self, first: Size, second: Size) {
   credit = @accounts[first].credit
   @accounts[first].credit = @accounts[second].credit
   @accounts[second].credit = credit
-  @phase = :changed
+  @is_changed = true
+  @steady_weights = none
   proof swapping_keeps_bound(
     credits_of(old @accounts) + credits_of(@vacated),
     first,
@@ -206,7 +203,8 @@ pub fn Ledger.remove(edit self, at: Size) {
   @total -= account.active_weight()
   @full_total -= account.weight
   @vacated.push(Account { weight: 0, credit: account.credit })
-  @phase = :changed
+  @is_changed = true
+  @steady_weights = none
   proof removing_keeps_bound(
     credits_of(old @accounts),
     credits_of(old @vacated),
@@ -221,7 +219,7 @@ pub fn Ledger.remove(edit self, at: Size) {
 pub fn Ledger.prepared(take self) -> Ledger {
   claim result.total == old @total and result.vacated.size == old @vacated.size
   claim have_same_terms(result.accounts, old @accounts)
-  claim result.total == 0 or (result.phase != :changed and result.state().is_ready())
+  claim result.total == 0 or (not result.is_changed and result.state().is_ready())
   claim if (old self).is_prepared() { result == old self }
 
   // Credit is carried exactly, as long as some multiple of the total that fits in an Int is a
@@ -249,16 +247,25 @@ pub fn Ledger.prepared(take self) -> Ledger {
     )
   }
 
-  if @phase != :changed or @total == 0 { return self }
+  if not @is_changed or @total == 0 { return self }
 
   if have_no_credit(@accounts) and have_no_credit(@vacated) {
     @unit = @total
-    @phase = :fresh
+    @is_changed = false
+    @steady_weights = active_weights(@accounts)
+    proof no_credit_is_steady(@accounts, @total, @unit)
     proof drift.no_credit_is_bounded(credits_of(@accounts) + credits_of(@vacated), @unit)
     return self
   }
 
+  if @steady_weights is some(weights) and weights != active_weights(@accounts) {
+    @steady_weights = none
+  }
+
+  proof with_own_weights(@accounts, @unit)
   if @unit % @total != 0 {
+    prove @steady_weights is none
+
     // They're converted together, since it's together that their credits add up to 0.
     member_count = @accounts.size
     @accounts.extend(@vacated)
@@ -274,7 +281,7 @@ pub fn Ledger.prepared(take self) -> Ledger {
     @unit = unit
   }
 
-  @phase = :carrying
+  @is_changed = false
   prove total_weight(shares_of(@accounts)) == @total
   self
 }
@@ -291,7 +298,7 @@ pub fn Ledger.next(edit self) -> Size? {
       and at == start.whose_turn()
       and @state() == start.step()
       and @vacated == (old self).prepared().vacated
-      and @phase != :changed
+      and not @is_changed
   } else {
     self == old self
   }
@@ -299,13 +306,15 @@ pub fn Ledger.next(edit self) -> Size? {
   claim (result is none) == @accounts.all(account => account.active_weight() == 0)
 
   if @total == 0 { return none }
-  if @phase == :changed { self = @prepared() }
-  prove if @phase == :fresh { comes_from_fresh_start(@state().step()) } by {
-    fresh_start_goes_on(@state())
+  if @is_changed { self = @prepared() }
+  prove if @steady_weights is not none { @state().step().is_steady() } by {
+    with_own_weights(@accounts, @unit)
+    stays_steady(@state())
   }
 
   proof bound_lasts(self, 1)
   picked = deal(edit @accounts, @total, @unit)
+  proof with_own_weights(@accounts, @unit)
   prove all_credits(@state(), credits_of(@vacated)) == credits_of(@accounts) + credits_of(@vacated)
   picked
 }
@@ -317,11 +326,11 @@ pub fn Ledger.preview(self, count: Size) -> List<Size> {
   claim every turn, at in result { at == @prepared().state().after(turn).whose_turn() }
 
   if @total == 0 { return [] }
-  if @phase == :changed { @prepared().deal_on_copy(count) } else { @deal_on_copy(count) }
+  if @is_changed { @prepared().deal_on_copy(count) } else { @deal_on_copy(count) }
 }
 
 fn Ledger.deal_on_copy(self, count: Size) -> List<Size> {
-  proved require @phase != :changed
+  proved require not @is_changed
   claim result.size == count
   claim every at in result { at < @accounts.size }
   claim every turn, at in result { at == @state().after(turn).whose_turn() }
@@ -346,28 +355,28 @@ pub fn Ledger.skip_cycles(edit self, count: Int) -> List<Int> {
   claim if turns == 0 {
     self == old self
   } else {
-    @state() == start.after(turns)
-      and @vacated == (old self).prepared().vacated
-      and @phase != :changed
+    @state() == start.after(turns) and @vacated == (old self).prepared().vacated and not @is_changed
   }
 
   claim result.size == @accounts.size
   claim every at, had in result { had == start.coming(turns).count_of(at) }
 
   if count == 0 or @total == 0 { return List.filled(@accounts.size, 0) }
-  if @phase == :changed { self = @prepared() }
+  if @is_changed { self = @prepared() }
   before = copy @accounts
 
-  // From a fresh start, a cycle ends just where it began. It's as good as one if nobody has credit.
-  is_on_track = @phase == :fresh or have_no_credit(@accounts)
-  prove if is_on_track { start.after(turns) == start } by {
-    if @phase != :fresh { no_credit_is_fresh_start(start) }
-    fresh_start_repeats(start)
+  // If nobody has credit, that's as good as a fresh start.
+  was_steady = @steady_weights is not none or have_no_credit(@accounts)
+  prove if was_steady { start.is_steady() and start.after(turns) == start } by {
+    with_own_weights(@accounts, @unit)
+    if @steady_weights is none { no_credit_is_steady(@accounts, @total, @unit) }
     repeats_again(start, @total, count)
   }
 
   proof bound_lasts(self, turns)
-  if not is_on_track { cycles.skip(edit @accounts, @total, @unit, count) }
+  is_steady = was_steady or cycles.skip(edit @accounts, @total, @unit, count)
+  if is_steady and @steady_weights is none { @steady_weights = active_weights(@accounts) }
+  proof with_own_weights(@accounts, @unit)
   prove all_credits(@state(), credits_of(@vacated)) == credits_of(@accounts) + credits_of(@vacated)
   proof many_turns(start, turns)
   prove turns * start.rate == count * @unit
@@ -394,7 +403,7 @@ pub spec fn Ledger.all_accounts(self) -> [Account] { @accounts + @vacated }
 
 pub spec fn Ledger.state(self) -> State { state_of(@accounts, @total, @unit) }
 
-pub spec fn Ledger.is_prepared(self) -> Bool { @phase != :changed }
+pub spec fn Ledger.is_prepared(self) -> Bool { not @is_changed }
 
 // Whether `restored` is what saving and restoring this ledger gives.
 pub spec fn Ledger.is_restored_as(self, restored: Ledger) -> Bool {
@@ -412,6 +421,15 @@ pub proof fn restoring_keeps_start(saved: Ledger, restored: Ledger) {
 
   prove restored.vacated == saved.vacated
   prove restored.total == saved.total
+}
+
+proof fn no_credit_is_steady(accounts: [Account], total: Int, unit: Int) {
+  require total == active_sum(accounts) and total > 0 and unit > 0 and unit % total == 0
+  require every account in accounts { account.credit == 0 }
+  claim state_with(active_weights(accounts), credits_of(accounts), unit).is_steady()
+
+  with_own_weights(accounts, unit)
+  cycle_comes_back(state_of(accounts, total, unit))
 }
 
 proof fn bound_lasts(ledger: Ledger, turns: Int) {

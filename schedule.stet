@@ -1,6 +1,6 @@
 // The schedule as the claims describe it, in exact arithmetic. None of this is compiled.
 
-import ./accounts { Account }
+import ./accounts { Account, Weight, active_sum, active_weights, credits_of }
 
 // A member's active weight, and its credit.
 pub spec data Share { weight: Int, credit: Int }
@@ -16,6 +16,25 @@ pub spec fn shares_of(accounts: [Account]) -> [Share] { accounts.map(share_of) }
 
 pub spec fn state_of(accounts: [Account], total: Int, unit: Int) -> State {
   State { shares: shares_of(accounts), unit, rate: if total > 0 { unit / total } else { 0 } }
+}
+
+// The state that these credits would be in, if the active weights were these.
+pub spec fn state_with(weights: [Weight], credits: [Int], unit: Int) -> State {
+  opaque
+
+  shares = range_list(0, min(weights.size, credits.size))
+    .map(at => Share { weight: weights.get(at) else 0, credit: credits.get(at) else 0 })
+  total = total_weight(shares)
+  State { shares, unit, rate: if total > 0 { unit / total } else { 0 } }
+}
+
+pub proof fn with_own_weights(accounts: [Account], unit: Int) {
+  claim state_with(active_weights(accounts), credits_of(accounts), unit)
+    == state_of(accounts, active_sum(accounts), unit)
+  claim total_weight(shares_of(accounts)) == active_sum(accounts)
+
+  prove state_with(active_weights(accounts), credits_of(accounts), unit).shares
+    == shares_of(accounts)
 }
 
 pub spec fn is_available(share: Share) -> Bool { share.weight > 0 and share.credit >= 0 }
@@ -200,4 +219,19 @@ pub proof fn repeats_again(state: State, period: Int, times: Int) {
     repeats_again(state, period, times - 1)
     turns_add_up(state, (times - 1) * period, period)
   }
+}
+
+// Whether a cycle leaves every credit as it found it.
+pub spec fn State.is_steady(self) -> Bool { @is_ready() and @after(total_weight(@shares)) == self }
+
+// Then so does one that starts a turn later.
+pub proof fn stays_steady(state: State) {
+  require state.is_steady()
+  claim state.step().is_steady()
+
+  spec total = total_weight(state.shares)
+  one_turn(state)
+  prove total_weight(state.step().shares) == total
+  turns_add_up(state, 1, total)
+  turns_add_up(state, total, 1)
 }

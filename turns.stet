@@ -324,7 +324,8 @@ pub fn Rota.preview(self, count: Size) -> List<Member> {
 
 // Does what `count * cycle_length()` calls of `next` would, and returns how many of those turns
 // each member got. From a fresh start, or if nobody has any credit, that's immediate. Otherwise it
-// takes turns one by one until they start to repeat, which is usually within a few cycles.
+// takes turns one by one until they start to repeat, which is usually within a few cycles, and
+// later skips are then immediate until the next change or restart.
 pub fn Rota.skip_cycles(edit self, count: Count) -> Map<Member, Int> fails Problem {
   spec start = (old @ledger).prepared().state()
   spec skipped = count * (old self).cycle_length()

@@ -372,7 +372,7 @@ test "skipped cycles pay back what was owed, as their turns would" {
   var by_hand = copy rota
   letters = spell(edit by_hand, 5 * 33)
   expect rota.skip_cycles(5).values() == rota.member_list().map(member => letters.count(member))
-  expect rota == by_hand
+  expect rota.save() == by_hand.save() and rota.preview(33) == by_hand.preview(33)
 }
 
 test "after a change, weights with a large common factor are still skipped quickly" {
