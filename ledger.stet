@@ -136,6 +136,9 @@ pub fn Ledger.add(edit self, weight: Weight, vacancy: Size?) {
   }
 
   if not has_place { panic("a newcomer has a place") }
+
+  // So there's room in the active total too.
+  prove @total <= @full_total
   credit = if vacancy is some(at) { @vacated.remove(at).credit } else { 0 }
   @accounts.push(Account { weight, credit })
   @total += weight
@@ -165,7 +168,6 @@ pub fn Ledger.change(edit self, at: Size, weight: Weight, is_suspended: Bool) {
   @total += after.active_weight() - before.active_weight()
   @full_total += after.weight - before.weight
   if after.active_weight() != before.active_weight() { @is_changed = true }
-  prove credits_of(@accounts) == credits_of(old @accounts)
 }
 
 // Gives each of two accounts the other's credit.

@@ -537,13 +537,14 @@ proof fn positions_close_up<Member: Key + Copy + Owned>(
     not after.has(other)
   }
 
-  // These steps, too, are for members of other kinds.
+  // Ints and Texts don't need these steps, but other kinds of member do.
   if before.position(other) is some(was) and was != at {
     spec now = if was < at { was } else { was - 1 }
     prove identical(after.key_at(now), before.key_at(was))
     prove after.position(after.key_at(now)) == now
   }
 
+  // The same, the other way round.
   if after.position(other) is some(now) {
     spec was = if now < at { now } else { now + 1 }
     prove identical(after.key_at(now), before.key_at(was))
