@@ -427,7 +427,7 @@ pub proof fn restoring_keeps_start(saved: Ledger, restored: Ledger) {
 
 proof fn no_credit_is_steady(accounts: [Account], total: Int, unit: Int) {
   require total == active_sum(accounts) and total > 0 and unit > 0 and unit % total == 0
-  require every account in accounts { account.credit == 0 }
+  require accounts.size <= Size.max_items() and every account in accounts { account.credit == 0 }
   claim state_with(active_weights(accounts), credits_of(accounts), unit).is_steady()
 
   with_own_weights(accounts, unit)

@@ -29,6 +29,7 @@ pub spec fn state_with(weights: [Weight], credits: [Int], unit: Int) -> State {
 }
 
 pub proof fn with_own_weights(accounts: [Account], unit: Int) {
+  require accounts.size <= Size.max_items()
   claim state_with(active_weights(accounts), credits_of(accounts), unit)
     == state_of(accounts, active_sum(accounts), unit)
   claim total_weight(shares_of(accounts)) == active_sum(accounts)
