@@ -238,8 +238,8 @@ the count. Otherwise, after a change, it takes turns one by one until they repea
 three cycles of the weights in lowest terms. That's a few milliseconds for ten members with weights in
 the thousands, but seconds or more for weights in the billions, and near the limit on weights it will
 never finish. Many small weights can be slow too, since each of those turns looks at every member:
-10,000 members with weights of 1 to 100 took 29 s. For this, restoring a rota that has some credit counts
-as a change.
+10,000 members with weights of 1 to 100 took 29 s. For this, restoring a rota that has some credit
+counts as a change.
 
 Once a skip has played a cycle that left every credit as it found it, later skips are immediate until
 the next change or restart, even with turns between them. Suspensions, resumptions and new weights that

@@ -1,7 +1,7 @@
 #!/bin/sh
 # Adds the package to a new project, as a user would, and releases programs that call it. They're
 # the README's examples and those in callers/, whose names end in .in to keep them out of this
-# project. It takes about five minutes.
+# project. It takes a few minutes.
 set -eu
 
 package=$(cd "$(dirname "$0")/.." && pwd)
