@@ -1,15 +1,5 @@
 # Notes
 
-## Open questions about the spec
-- **Who has the credit when a reload brings back a member that was replaced since the last turn?** Add
-  a 1 and b 1, and take a turn. Reload with b and c, so that c takes over a's -1/2, and then with a, b
-  and c. Rule 5 gives the -1/2 to a, which is there for both turns. "Reloading never changes the credit
-  of a member that stays" gives it to c. They can't both have it, so rule 5 wins, and c has 0. Otherwise
-  a could lose its credit, or its debt, by being left off a list for a moment.
-- **Does a reload have to be quick when many removed members come back?** Few leave in such a reload,
-  but each that comes back costs what README.md gives for `add`: 3.5 s for 30,000, as their leaving did.
-  No order of calls avoids that. The package would have to keep removed members' credit another way.
-
 ## Decisions
 The owner has settled these.
 - **"Nobody is ever a whole turn ahead or behind" is for fixed weights from a fresh start.** It can't

@@ -51,7 +51,7 @@ test "weights that fit are taken, whichever is listed first" {
   expect spell(edit rota, 1) == "a"
 }
 
-// NOTES.md gives this case.
+// README.md gives this as the one exception.
 test "a member that's back before the next turn takes its credit back from a newcomer" {
   var rota = rota_of([("a", 1), ("b", 1)])
   expect spell(edit rota, 1) == "a"
