@@ -1,17 +1,4 @@
-const names: List<Text> = ["a", "b", "c", "d", "e", "f"]
-
-fn rota_of(weights: [Int]) -> Rota<Text> {
-  var rota = Rota<Text>.new()
-  for at, weight in weights { rota.add(names[at], weight) }
-  rota
-}
-
-// Takes some turns, and spells whose they were.
-fn spell(edit rota: Rota<Text>, count: Int) -> Text {
-  var letters = ""
-  for _ in 0..count { letters.add(rota.next() else "-") }
-  letters
-}
+import ./tests/helpers { credits, numbered, rota_of, spell }
 
 test "five turns for every two are interleaved, cycle after cycle" {
   var rota = rota_of([5, 2])
@@ -53,8 +40,7 @@ test "a member that joins late doesn't jump the queue" {
 type SmallWeight = Int where 0 <= it <= 40
 
 test "from a fresh start, shares are close and cycles are exact" (weights: List<SmallWeight>) {
-  var rota = Rota<Int>.new(), counts = List.filled(weights.size, 0)
-  for member, weight in weights { rota.add(member, weight) }
+  var rota = numbered(weights.map(weight => Int(weight))), counts = List.filled(weights.size, 0)
   total = weights.sum()
   for turn in 1..=2 * total {
     counts[rota.next() else panic("somebody has weight")] += 1
@@ -64,10 +50,6 @@ test "from a fresh start, shares are close and cycles are exact" (weights: List<
 
     if turn == total { expect counts == weights }
   }
-}
-
-fn credits(rota: Rota<Text>) -> List<F64> {
-  rota.member_list().filter_map(member => rota.status(member)?.credit)
 }
 
 test "changes before the first turn leave the start fresh" {
@@ -191,8 +173,7 @@ test "removing a member leaves the others as they were, and its credit to a newc
 // NOTES.md gives this case. The two that stay already get every turn, so there are none to give
 // them.
 test "credit isn't paid back while removed members hold the debt, but is once they're replaced" {
-  var rota = Rota<Int>.new()
-  for member in 0..8 { rota.add(member, 1) }
+  var rota = numbered([1; 8])
   for _ in 0..6 { rota.remove(rota.next() else panic("somebody is active")) }
   owed = rota.status(6)?.credit
   expect owed == 341.0 / 280.0
@@ -248,12 +229,12 @@ test "a replacement is final once a turn is taken, and not before" {
 }
 
 test "removing everyone and adding them back between turns doesn't starve anyone" {
-  weights = [5, 2]
-  var rota = rota_of(weights), letters = ""
+  var rota = rota_of([5, 2]), letters = ""
   for _ in 0..14 {
     letters.add(spell(edit rota, 1))
     for member in rota.member_list() { rota.remove(member) }
-    for at, weight in weights { rota.add(names[at], weight) }
+    rota.add("a", 5)
+    rota.add("b", 2)
   }
 
   expect letters == "abaabaaabaabaa"
@@ -286,9 +267,10 @@ test "members that come and go don't cost the others their share" {
 // NOTES.md gives this case.
 test "members that replace each other share one credit, and suspended ones don't" {
   var replacing = rota_of([1]), suspending = rota_of([1, 1, 1]), letters = "", fair_letters = ""
-  for member in names[1..3] { suspending.suspend(member) }
+  rivals: List<Text> = ["b", "c"]
+  for member in rivals { suspending.suspend(member) }
   for turn in 0..400 {
-    member = names[1 + turn % 2]
+    member = rivals[turn % 2]
     replacing.add(member, 1)
     letters.add(spell(edit replacing, 1))
     replacing.remove(member)
@@ -304,8 +286,7 @@ test "members that replace each other share one credit, and suspended ones don't
 
 // If each turn looked at the removed members, this would run far past a test's limit.
 test "turns are as quick after thousands of removals as in a new rota" {
-  var rota = Rota<Int>.new(), counts = [0, 0]
-  for member in 0..3000 { rota.add(member, 1) }
+  var rota = numbered([1; 3000]), counts = [0, 0]
   expect rota.next() == 0
   for member in 2..3000 { rota.remove(member) }
   for _ in 0..2_000_000 { counts[rota.next() else panic("two are left")] += 1 }

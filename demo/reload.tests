@@ -1,42 +1,29 @@
-fn rota_of(list: [(Text, Int)]) -> Rota<Text> {
-  var rota = Rota<Text>.new()
-  for (member, weight) in list { rota.add(member, weight) }
-  rota
-}
-
-// Takes some turns, and says whose they were.
-fn spell(edit rota: Rota<Text>, count: Size) -> Text {
-  List.filled_by(count, _ => rota.next() else "-").join(" ")
-}
-
-fn credits(rota: Rota<Text>) -> List<F64> {
-  rota.member_list().filter_map(member => rota.status(member)?.credit)
-}
+import ../tests/helpers { credits, rota_of, rota_with, spell }
 
 test "a member that stays keeps its suspension and its place, and takes its new weight" {
-  var rota = rota_of([("a", 1), ("b", 1)])
+  var rota = rota_of([1, 1])
   rota.suspend("b")
   reload(edit rota, [("b", 3), ("a", 1)])
   expect rota.member_list() == ["a", "b"]
   expect rota.status("b") == turns.Status { weight: 3, is_suspended: true, credit: 0.0 }
-  expect spell(edit rota, 4) == "a a a a"
+  expect spell(edit rota, 4) == "aaaa"
   rota.resume("b")
-  expect spell(edit rota, 4) == "b a b b"
+  expect spell(edit rota, 4) == "babb"
 }
 
 test "reloading one list twice leaves the newcomers their credits" {
-  var rota = rota_of([("a", 5), ("b", 3), ("c", 2)])
+  var rota = rota_of([5, 3, 2])
   expect spell(edit rota, 1) == "a"
   for _ in 0..2 {
     reload(edit rota, [("c", 2), ("d", 1), ("e", 1)])
     expect credits(rota) == [0.2, 0.3, -0.5]
   }
 
-  expect spell(edit rota, 8) == "c d c e c d c e"
+  expect spell(edit rota, 8) == "cdcecdce"
 }
 
 test "a bad list is refused, and changes nothing" {
-  var rota = rota_of([("a", 5), ("b", 2)])
+  var rota = rota_of([5, 2])
   before = rota.save()
   expect reload(edit rota, [("b", 1), ("b", 3)]) fails :duplicate_member
   expect reload(edit rota, [("b", 1), ("c", -1)]) fails :negative_weight
@@ -46,14 +33,14 @@ test "a bad list is refused, and changes nothing" {
 
 test "weights that fit are taken, whichever is listed first" {
   heavy = Int.max_value() - 1
-  var rota = rota_of([("a", 1), ("b", heavy)])
+  var rota = rota_of([1, heavy])
   reload(edit rota, [("a", heavy), ("b", 1)])
   expect spell(edit rota, 1) == "a"
 }
 
 // README.md gives this as the one exception.
 test "a member that's back before the next turn takes its credit back from a newcomer" {
-  var rota = rota_of([("a", 1), ("b", 1)])
+  var rota = rota_of([1, 1])
   expect spell(edit rota, 1) == "a"
   reload(edit rota, [("b", 1), ("c", 1)])
   expect credits(rota) == [0.5, -0.5]
@@ -64,10 +51,10 @@ test "a member that's back before the next turn takes its credit back from a new
 // If the time went by the square of the members, the larger size would run far past a test's limit.
 test "a reload of many members is quick if one leaves" {
   size = each(30_000, 300_000)
-  var rota = rota_of(List.filled_by(size, id => ("{id}", 1)))
+  var rota = rota_with(List.filled_by(size, id => ("{id}", 1)))
   expect spell(edit rota, 1) == "0"
   reload(edit rota, List.filled_by(size, id => ("{id + 1}", 1)))
-  expect spell(edit rota, 3) == "1 2 3"
+  expect spell(edit rota, 3) == "123"
 }
 
 type Name = Int where 0 <= it <= 4
@@ -122,7 +109,7 @@ fn check_reload(
 }
 
 test "a reload changes just what the list does, or nothing if it's refused" (steps: List<Step>) {
-  var rota = rota_of([("0", 5), ("1", 3), ("2", 2)])
+  var rota = rota_with([("0", 5), ("1", 3), ("2", 2)])
   var at_last_turn = Map<Text, F64>(), known = Set.of(rota.member_list())
   for step in [:next] + steps {
     match step {

@@ -2,6 +2,7 @@
 
 import random
 import turns { Rota }
+import ./helpers { numbered }
 
 const members = 6
 
@@ -59,9 +60,7 @@ test "credit survives thousands of changes that are too varied to carry exactly"
 // Tries every way to go on from every state that it reaches, with any two members active. Ranking
 // overdue and unavailable turns by time, and not by credit, would reach 2.8 turns here.
 test "no pattern of suspensions puts these four members two turns from their share" {
-  var start = Rota<Int>.new(), seen = Set<List<Int>>()
-  for member, weight in [9, 1, 9, 1] { start.add(member, weight) }
-  var unexplored: List<Rota<Int>> = [start]
+  var unexplored: List<Rota<Int>> = [numbered([9, 1, 9, 1])], seen = Set<List<Int>>()
   while unexplored.pop() is some(reached) {
     for pair in [[0, 1], [0, 2], [0, 3], [1, 2], [1, 3], [2, 3]] {
       var rota = copy reached
@@ -114,7 +113,7 @@ fn apply(edit rota: Rota<Int>, member: Member, change: Change) {
 }
 
 // Takes a turn after each change.
-fn rota_after(changes: [(Member, Change)]) -> Rota<Int> {
+fn rota_after_changes(changes: [(Member, Change)]) -> Rota<Int> {
   var rota = Audit.new().rota
   for (member, change) in changes {
     apply(edit rota, member, change)
@@ -165,7 +164,7 @@ test "whoever comes and goes between two turns, those that are there for both ke
 
 // A skip of many cycles would take as long as their turns if this weren't so.
 test "cycles settle even if absent members hold credit or debt" (changes: List<(Member, Change)>) {
-  var rota = rota_after(changes)
+  var rota = rota_after_changes(changes)
   _ = rota.skip_cycles(2 * members)
   before = copy rota
   for member, turns in rota.skip_cycles(1) {
@@ -176,7 +175,7 @@ test "cycles settle even if absent members hold credit or debt" (changes: List<(
 }
 
 test "once everyone is back, all credit comes within one turn" (changes: List<(Member, Change)>) {
-  var rota = rota_after(changes)
+  var rota = rota_after_changes(changes)
   for member in 0..members {
     if rota.status(member) is none { rota.add(member, 1) } else { rota.resume(member) }
   }

@@ -1,6 +1,7 @@
 // Compares the package with a plain model that never rounds and takes every turn one by one.
 
 import turns { Rota }
+import ./helpers { restart }
 
 type Id = Int where 0 <= it <= 4
 type Weight = Int where 0 <= it <= 6
@@ -122,7 +123,7 @@ fn apply(edit rota: Rota<Int>, edit model: Model, step: Step) {
 
       expect rota.skip_cycles(count) == counts
     }
-    :restart => rota = Rota<Int>.restore(rota.save())
+    :restart => restart(edit rota)
   }
 }
 

@@ -1,30 +1,10 @@
 // What a member keeps when it's renamed, and which names it may take.
 
 import turns { Rota, Status }
-
-const names: List<Text> = ["a", "b", "c"]
-
-// Returns a rota with these weights, after its first turns, which have to be as given.
-fn rota_after(weights: [Int], turns: Str) -> Rota<Text> {
-  var rota = Rota<Text>.new()
-  for at, weight in weights { rota.add(names[at], weight) }
-  expect spell(edit rota, turns.size) == turns
-  rota
-}
-
-// Takes some turns, and spells whose they were.
-fn spell(edit rota: Rota<Text>, count: Int) -> Text {
-  var letters = ""
-  for _ in 0..count { letters.add(rota.next() else "-") }
-  letters
-}
-
-fn credits(rota: Rota<Text>) -> List<F64> {
-  rota.member_list().filter_map(member => rota.status(member)?.credit)
-}
+import ./helpers { credits, restart, rota_after_turns, spell }
 
 test "a renamed member keeps its credit and its turns" {
-  var rota = rota_after([5, 3, 2], "aba")
+  var rota = rota_after_turns([5, 3, 2], "aba")
   rota.rename("a", "x")
   expect rota.member_list() == ["x", "b", "c"] and credits(rota) == [-0.5, -0.1, 0.6]
   expect rota.preview(7).join("") == "cxbxbxc"
@@ -33,13 +13,13 @@ test "a renamed member keeps its credit and its turns" {
 }
 
 test "a renamed member still wins the ties that it did" {
-  var rota = rota_after([1, 1, 1], "abc")
+  var rota = rota_after_turns([1, 1, 1], "abc")
   rota.rename("a", "z")
   expect spell(edit rota, 6) == "zbczbc"
 }
 
 test "a renamed member stays suspended" {
-  var rota = rota_after([2, 1], "a")
+  var rota = rota_after_turns([2, 1], "a")
   rota.suspend("b")
   rota.rename("b", "y")
   expect rota.status("y") == Status { weight: 1, is_suspended: true, credit: 1.0 / 3.0 }
@@ -49,13 +29,13 @@ test "a renamed member stays suspended" {
 }
 
 test "a member with no weight can be renamed" {
-  var rota = rota_after([0, 1], "b")
+  var rota = rota_after_turns([0, 1], "b")
   rota.rename("a", "x")
   expect rota.skip_cycles(2) == Map.of_pairs([("x", 0), ("b", 2)])
 }
 
 test "a rename that's refused, or is to the same name, changes nothing" {
-  var rota = rota_after([5, 2], "a")
+  var rota = rota_after_turns([5, 2], "a")
   before = copy rota
   for name in ["x", "q", "b"] { expect rota.rename("q", name) fails :unknown_member }
   expect rota.rename("a", "b") fails :duplicate_member
@@ -66,7 +46,7 @@ test "a rename that's refused, or is to the same name, changes nothing" {
 }
 
 test "the old name is unknown, and is free for a newcomer" {
-  var rota = rota_after([5, 2], "a")
+  var rota = rota_after_turns([5, 2], "a")
   rota.rename("a", "x")
   expect rota.status("a") is none
   expect rota.suspend("a") fails :unknown_member
@@ -76,7 +56,7 @@ test "the old name is unknown, and is free for a newcomer" {
 }
 
 test "two members can swap names by way of a third" {
-  var rota = rota_after([5, 2], "a")
+  var rota = rota_after_turns([5, 2], "a")
   rota.rename("a", "t")
   rota.rename("b", "a")
   rota.rename("t", "b")
@@ -87,26 +67,26 @@ test "two members can swap names by way of a third" {
 }
 
 test "a save goes by the new name" {
-  var rota = rota_after([5, 2], "a")
+  var rota = rota_after_turns([5, 2], "a")
   rota.rename("b", "y")
   expect rota.save()
     == `{"version":1,"denominator":"7","members":[`
       + `{"member":"a","weight":"5","suspended":false,"credit":"-2"},`
       + `{"member":"y","weight":"2","suspended":false,"credit":"2"}],"removed":[]}`
-  rota = Rota<Text>.restore(rota.save())
+  restart(edit rota)
   expect spell(edit rota, 6) == "yaayaa"
 }
 
 // Taking these turns one by one would run far past a test's limit.
 test "after a rename, cycles from a fresh start are still skipped at once" {
-  var rota = rota_after([1_000_000_000, 1_000_000_001], "b")
+  var rota = rota_after_turns([1_000_000_000, 1_000_000_001], "b")
   rota.rename("a", "x")
   expect rota.skip_cycles(3) == Map.of_pairs([("x", 3_000_000_000), ("b", 3_000_000_003)])
 }
 
 // NOTES.md says why.
 test "a removed member's name is taken for as long as it can come back for its credit" {
-  var rota = rota_after([5, 3, 2], "a")
+  var rota = rota_after_turns([5, 3, 2], "a")
   rota.remove("b")
   if each(false, true) { rota.add("d", 1) }
   before = copy rota
@@ -118,7 +98,7 @@ test "a removed member's name is taken for as long as it can come back for its c
 }
 
 test "a removed member's name is free once its replacement is final" {
-  var rota = rota_after([5, 2], "a")
+  var rota = rota_after_turns([5, 2], "a")
   rota.remove("b")
   rota.add("d", 2)
   expect spell(edit rota, 1) == "d"
@@ -128,7 +108,7 @@ test "a removed member's name is free once its replacement is final" {
 
 // README.md gives these steps.
 test "a removed member's name can be freed by renaming that member" {
-  var rota = rota_after([5, 2], "a")
+  var rota = rota_after_turns([5, 2], "a")
   rota.remove("b")
   rota.add("b", 0)
   rota.rename("b", "retired")
@@ -139,7 +119,7 @@ test "a removed member's name can be freed by renaming that member" {
 }
 
 test "a renamed newcomer still gives back the credit of the member that it replaces" {
-  var rota = rota_after([5, 2], "a")
+  var rota = rota_after_turns([5, 2], "a")
   rota.remove("b")
   rota.add("d", 1)
   rota.rename("d", "e")
@@ -150,7 +130,7 @@ test "a renamed newcomer still gives back the credit of the member that it repla
 }
 
 test "a newcomer may take the name of the member that it replaces, which has then come back" {
-  var rota = rota_after([5, 2], "a")
+  var rota = rota_after_turns([5, 2], "a")
   before = rota.save()
   rota.remove("b")
   rota.add("d", 2)
@@ -165,7 +145,7 @@ test "none is a name like any other, if members are optional" {
   rota.remove(members[0])
   rota.add(2, 1)
   rota.rename(members[1], none)
-  rota = Rota<Int?>.restore(rota.save())
+  restart(edit rota)
   expect rota.member_list() == [none]
   rota.rename(members[2], 1)
   expect rota.member_list() == [1] and not rota.save().contains("replaces")

@@ -2,6 +2,7 @@
 
 import random
 import turns { Rota }
+import ./helpers { restart }
 
 type Id = Int where 0 <= it <= 5
 type Few = Int where 0 <= it <= 4
@@ -33,8 +34,6 @@ fn answer(edit rota: Rota<Int>, call: Call) -> Text {
 
   "done"
 }
-
-fn restart(edit rota: Rota<Int>) { rota = Rota<Int>.restore(rota.save()) }
 
 // Floats and saves are compared exactly.
 fn call_both(edit restarted: Rota<Int>, edit steady: Rota<Int>, call: Call) {

@@ -2,21 +2,7 @@
 
 import json
 import turns { Rota }
-
-const names: List<Text> = ["a", "b", "c"]
-
-fn rota_of(weights: [Int]) -> Rota<Text> {
-  var rota = Rota<Text>.new()
-  for at, weight in weights { rota.add(names[at], weight) }
-  rota
-}
-
-// Takes some turns, and spells whose they were.
-fn spell(edit rota: Rota<Text>, count: Int) -> Text {
-  var letters = ""
-  for _ in 0..count { letters.add(rota.next() else "-") }
-  letters
-}
+import ./helpers { restart, rota_of, rota_with, spell }
 
 // Weights of 5 and 2, after one turn.
 const sample = `{"version":1,"denominator":"7","members":[`
@@ -55,10 +41,7 @@ test "a save names the member that a newcomer replaces, until that's final" {
 }
 
 fn heaviest() -> Rota<Int> {
-  var rota = Rota<Int>.new()
-  rota.add(1, 4611686018427387904)
-  rota.add(2, 4611686018427387903)
-  rota
+  rota_with([(1, 4611686018427387904), (2, 4611686018427387903)])
 }
 
 test "the largest numbers are saved exactly" {
@@ -70,10 +53,6 @@ test "the largest numbers are saved exactly" {
       + `"credit":"-4611686018427387903"},`
       + `{"member":2,"weight":"4611686018427387903","suspended":false,`
       + `"credit":"4611686018427387903"}],"removed":[]}`
-}
-
-fn restart<Member: Key + Copy + Owned + json.Json>(edit rota: Rota<Member>) {
-  rota = Rota<Member>.restore(rota.save())
 }
 
 fn credit(rota: Rota<Text>, member: Text) -> F64? { rota.status(member)?.credit }
@@ -93,7 +72,7 @@ test "restarting after every ten turns doesn't starve light members" {
   }
 
   expect letters == spell(edit steady, 10_000)
-  expect names.map(name => letters.count(name)) == [9000, 900, 100]
+  expect ["a", "b", "c"].map(name => letters.count(name)) == [9000, 900, 100]
 }
 
 test "suspensions and removed members' credit outlast a restart" {

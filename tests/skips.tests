@@ -1,17 +1,7 @@
 // Skips that have to be immediate. If one played its cycle out, it would run past a test's limit.
 
 import turns { Rota }
-
-fn rota_of(weights: [Int]) -> Rota<Text> {
-  var rota = Rota<Text>.new()
-  for at, weight in weights { rota.add(["a", "b", "c"][at], weight) }
-  rota
-}
-
-// Takes some turns, and spells whose they were.
-fn spell(edit rota: Rota<Text>, count: Size) -> Text {
-  List.filled_by(count, _ => rota.next() else "-").join("")
-}
+import ./helpers { credits, numbered, restart, rota_of, spell }
 
 test "a suspension and a weight that are undone leave a skip immediate" {
   var rota = rota_of([1_000_000_000, 1_000_000_001])
@@ -27,7 +17,7 @@ test "a suspension and a weight that are undone leave a skip immediate" {
 test "after a restart, only the first skip plays a cycle out" {
   var rota = rota_of([10_000_000, 10_000_001]), letters = ""
   expect spell(edit rota, 1) == "b"
-  rota = Rota<Text>.restore(rota.save())
+  restart(edit rota)
   for _ in 0..100 {
     expect rota.skip_cycles(1).values() == [10_000_000, 10_000_001]
     letters.add(spell(edit rota, 1))
@@ -46,8 +36,7 @@ test "a suspension that a turn has seen isn't undone by resuming" {
   rota.resume("a")
   expect rota.skip_cycles(1).values() == [5, 4, 1]
   expect rota.skip_cycles(1).values() == [5, 3, 2]
-  expect rota.member_list().filter_map(member => rota.status(member)?.credit)
-    == [3.0 / 14.0, -7.0 / 10.0, 17.0 / 35.0]
+  expect credits(rota) == [3.0 / 14.0, -7.0 / 10.0, 17.0 / 35.0]
 }
 
 type Id = Int where 0 <= it <= 2
@@ -55,12 +44,6 @@ type Few = Int where 0 <= it <= 3
 
 // Calls that take no turn.
 type Call = suspend(Id) | resume(Id) | set_weight(Id, Few) | preview | skip_nothing
-
-fn numbered(weights: [Int]) -> Rota<Int> {
-  var rota = Rota<Int>.new()
-  for id, weight in weights { rota.add(id, weight) }
-  rota
-}
 
 fn make(edit rota: Rota<Int>, calls: [Call]) {
   for call in calls {
@@ -118,7 +101,7 @@ test "once a cycle has changed no credit, skips are immediate amid turns and und
   }
 
   for id in 0..3 { rota.set_weight(id, 300_000 + id) }
-  if restarts { rota = Rota<Int>.restore(rota.save()) }
+  if restarts { restart(edit rota) }
   loop {
     before = statuses(rota)
     if rota.skip_cycles(1).values() == active_weights(rota) { break }
