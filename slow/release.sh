@@ -59,7 +59,7 @@ turns [3, 1, 3, 1, 3]'
 build_both < "$package/slow/callers/records.stet.in"
 expect_of_both '[80, 81, 80, 80, 81, 80, 80]'
 
-build_both < "$package/slow/callers/reload.stet.in"
+build_both < "$package/slow/callers/removing_everyone.stet.in"
 expect_of_both 'a
 d has 0
 c has 0.2

@@ -141,11 +141,11 @@ test "whoever leaves and comes back, each member's credit is its own share less 
 type Name = Int where 0 <= it < 2 * members
 
 test "whoever comes and goes between two turns, those that are there for both keep their credit" (
-  reloads: List<(List<Name>, List<Name>)>,
+  rounds: List<(List<Name>, List<Name>)>,
 ) {
   var rota = Rota<Int>.new()
   for member in 0..members { rota.add(member, 1 + member) }
-  for (leaving, joining) in reloads {
+  for (leaving, joining) in rounds {
     _ = rota.next()
     before = copy rota
     for name in leaving {

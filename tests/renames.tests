@@ -77,13 +77,6 @@ test "a save goes by the new name" {
   expect spell(edit rota, 6) == "yaayaa"
 }
 
-// Taking these turns one by one would run far past a test's limit.
-test "after a rename, cycles from a fresh start are still skipped at once" {
-  var rota = rota_after_turns([1_000_000_000, 1_000_000_001], "b")
-  rota.rename("a", "x")
-  expect rota.skip_cycles(3) == Map.of_pairs([("x", 3_000_000_000), ("b", 3_000_000_003)])
-}
-
 // NOTES.md says why.
 test "a removed member's name is taken for as long as it can come back for its credit" {
   var rota = rota_after_turns([5, 3, 2], "a")

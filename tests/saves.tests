@@ -113,19 +113,6 @@ test "the largest numbers are restored exactly" {
   for member in [2, 1, 2, 1] { expect rota.next() == member }
 }
 
-test "restarted with no credit, even the longest cycle is skipped at once" {
-  var rota = heaviest()
-  for _ in 0..2 {
-    restart(edit rota)
-    expect rota.skip_cycles(1).values() == [4611686018427387904, 4611686018427387903]
-  }
-
-  // That's a fresh start, so it lasts.
-  restart(edit rota)
-  expect rota.next() == 1
-  expect rota.skip_cycles(1).values() == [4611686018427387904, 4611686018427387903]
-}
-
 test "a rota with no members, or with awkward names, is restored" {
   var rota = rota_of([])
   restart(edit rota)

@@ -1,7 +1,99 @@
-// Skips that have to be immediate. If one played its cycle out, it would run past a test's limit.
+// What skipping cycles gives, and when it's immediate.
 
 import turns { Rota }
-import ./helpers { credits, numbered, restart, rota_of, spell }
+import ./helpers { credits, numbered, restart, rota_after_turns, rota_of, spell }
+
+test "skipping no cycles, or empty ones, gives nobody a turn" {
+  var rota = rota_of([3])
+  expect rota.skip_cycles(0).values() == [0]
+  rota.suspend("a")
+  expect rota.skip_cycles(Int.max_value()).values() == [0]
+}
+
+test "skipped cycles pay back what was owed, as their turns would" {
+  var rota = rota_of([1, 1, 1, 1])
+  expect spell(edit rota, 1) == "a"
+  rota.suspend("a")
+  expect spell(edit rota, 2) == "bc"
+  rota.set_weight("b", 30)
+  rota.resume("a")
+  var by_hand = copy rota
+  letters = spell(edit by_hand, 5 * 33)
+  expect rota.skip_cycles(5).values() == rota.member_list().map(member => letters.count(member))
+  expect rota.save() == by_hand.save() and rota.preview(33) == by_hand.preview(33)
+}
+
+test "a suspension that a turn has seen isn't undone by resuming" {
+  var rota = rota_of([5, 3, 2])
+  expect spell(edit rota, 1) == "a"
+  rota.suspend("b")
+  expect spell(edit rota, 1) == "c"
+  rota.resume("b")
+  rota.suspend("a")
+  rota.resume("a")
+  expect rota.skip_cycles(1).values() == [5, 4, 1]
+  expect rota.skip_cycles(1).values() == [5, 3, 2]
+  expect credits(rota) == [3.0 / 14.0, -7.0 / 10.0, 17.0 / 35.0]
+}
+
+// The rest have to be quick. If one played all its cycles out, it would run past a test's limit.
+
+test "skipping cycles from a fresh start keeps the place in the cycle" {
+  var rota = rota_of([5, 2])
+  expect spell(edit rota, 2) == "ab"
+  expect rota.skip_cycles(1_000_000_000)
+    == Map.of_pairs([("a", 5_000_000_000), ("b", 2_000_000_000)])
+  expect spell(edit rota, 5) == "aabaa"
+}
+
+test "from a fresh start, even the longest cycle is skipped at once" {
+  var rota = rota_of([1 << 62, (1 << 62) - 1])
+  expect spell(edit rota, 1) == "a"
+  expect rota.skip_cycles(1).values() == [1 << 62, (1 << 62) - 1]
+  before = copy rota
+  expect rota.skip_cycles(2) fails :too_many_turns
+  expect rota == before
+}
+
+test "once nobody has any credit again, even the longest cycle is skipped at once" {
+  heavy = 1 << 62
+  var rota = rota_of([heavy, heavy - 1])
+  expect spell(edit rota, 1) == "a"
+  rota.set_weight("a", heavy - 1)
+  rota.set_weight("b", heavy)
+  expect spell(edit rota, 1) == "b" and credits(rota) == [0.0, 0.0]
+  expect rota.skip_cycles(1).values() == [heavy - 1, heavy]
+}
+
+test "after a change, weights with a large common factor are still skipped quickly" {
+  var rota = rota_of([1, 1])
+  expect spell(edit rota, 1) == "a"
+  rota.set_weight("a", 5_000_000_000_000)
+  rota.set_weight("b", 2_000_000_000_000)
+
+  // b was half a turn behind, and ends up half a turn ahead.
+  expect rota.skip_cycles(1000).values() == [4_999_999_999_999_999, 2_000_000_000_000_001]
+  expect credits(rota) == [0.5, -0.5]
+}
+
+test "after a rename, cycles from a fresh start are still skipped at once" {
+  var rota = rota_after_turns([1_000_000_000, 1_000_000_001], "b")
+  rota.rename("a", "x")
+  expect rota.skip_cycles(3) == Map.of_pairs([("x", 3_000_000_000), ("b", 3_000_000_003)])
+}
+
+test "restarted with no credit, even the longest cycle is skipped at once" {
+  var rota = numbered([4611686018427387904, 4611686018427387903])
+  for _ in 0..2 {
+    restart(edit rota)
+    expect rota.skip_cycles(1).values() == [4611686018427387904, 4611686018427387903]
+  }
+
+  // That's a fresh start, so it lasts.
+  restart(edit rota)
+  expect rota.next() == 0
+  expect rota.skip_cycles(1).values() == [4611686018427387904, 4611686018427387903]
+}
 
 test "a suspension and a weight that are undone leave a skip immediate" {
   var rota = rota_of([1_000_000_000, 1_000_000_001])
@@ -24,19 +116,6 @@ test "after a restart, only the first skip plays a cycle out" {
   }
 
   expect letters == "ab".repeat(50)
-}
-
-test "a suspension that a turn has seen isn't undone by resuming" {
-  var rota = rota_of([5, 3, 2])
-  expect spell(edit rota, 1) == "a"
-  rota.suspend("b")
-  expect spell(edit rota, 1) == "c"
-  rota.resume("b")
-  rota.suspend("a")
-  rota.resume("a")
-  expect rota.skip_cycles(1).values() == [5, 4, 1]
-  expect rota.skip_cycles(1).values() == [5, 3, 2]
-  expect credits(rota) == [3.0 / 14.0, -7.0 / 10.0, 17.0 / 35.0]
 }
 
 type Id = Int where 0 <= it <= 2
