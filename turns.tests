@@ -126,6 +126,24 @@ test "a change that's refused changes nothing" {
   expect rota == before and rota.status("z") is none
 }
 
+test "each refusal has its own words, and leaves the turns as they were" {
+  var rota = rota_of([5, 2]), said = List<Text>()
+  rota.add("a", 5) catch problem { said.push("{problem}") }
+  rota.suspend("z") catch problem { said.push("{problem}") }
+  rota.set_weight("a", -1) catch problem { said.push("{problem}") }
+  rota.add("c", Int.max_value()) catch problem { said.push("{problem}") }
+  _ = rota.skip_cycles(Int.max_value()) catch problem { said.push("{problem}") }
+  expect said == [
+    "that member has already been added",
+    "there's no such member",
+    "a weight can't be negative",
+    "the weights would add up to more than an Int can hold",
+    "those cycles have more turns than an Int can count",
+  ]
+
+  expect spell(edit rota, 7) == "abaabaa"
+}
+
 test "a light member isn't starved by weights that change on every turn" {
   var rota = rota_of([9, 1]), light_turns = 0
   for turn in 0..1000 {

@@ -22,6 +22,18 @@ test "reloading one list twice leaves the newcomers their credits" {
   expect spell(edit rota, 8) == "cdcecdce"
 }
 
+test "members that come back after an empty list have their credit, and aren't suspended" {
+  var rota = rota_of([5, 3, 2])
+  expect spell(edit rota, 1) == "a"
+  rota.suspend("b")
+  reload(edit rota, [])
+  expect rota.next() is none
+  reload(edit rota, [("c", 2), ("b", 3), ("a", 5)])
+  expect rota.member_list() == ["c", "b", "a"] and credits(rota) == [0.2, 0.3, -0.5]
+  expect rota.member_list().all(member => rota.status(member)?.is_suspended == false)
+  expect spell(edit rota, 9) == "bacababac"
+}
+
 test "a bad list is refused, and changes nothing" {
   var rota = rota_of([5, 2])
   before = rota.save()

@@ -1,6 +1,6 @@
 // Who keeps which credit when members are removed, come back or are replaced.
 
-import ./helpers { credits, numbered, rota_of, spell }
+import ./helpers { credits, numbered, rota_after_turns, rota_of, spell }
 
 test "removing a member leaves the others as they were, and its credit to a newcomer" {
   var rota = rota_of([1, 1, 1, 1])
@@ -71,6 +71,17 @@ test "a replacement is final once a turn is taken, and not before" {
   rota.add("a", 1)
   is_final = call == "next" or call == "skip"
   expect credits(rota) == if is_final { [0.5, -0.5, 0.0] } else { [0.5, 0.0, -0.5] }
+}
+
+test "a turn or a skip that goes to nobody doesn't make a replacement final" {
+  var rota = rota_after_turns([1, 1], "a")
+  rota.suspend("b")
+  rota.remove("a")
+  rota.add("c", 0)
+  expect rota.next() is none
+  expect rota.skip_cycles(5) == Map.of_pairs([("b", 0), ("c", 0)])
+  rota.add("a", 1)
+  expect rota.member_list() == ["b", "c", "a"] and credits(rota) == [0.5, 0.0, -0.5]
 }
 
 test "removing everyone and adding them back between turns doesn't starve anyone" {

@@ -111,6 +111,20 @@ test "a removed member's name can be freed by renaming that member" {
   expect rota.member_list() == ["b", "a"] and credits(rota) == [-2.0 / 7.0, 2.0 / 7.0]
 }
 
+test "freeing a removed member's name takes its credit back from a newcomer" {
+  var rota = rota_after_turns([5, 2], "a")
+  rota.remove("b")
+  rota.add("d", 1)
+  expect rota.status("d")?.credit == 2.0 / 7.0
+  rota.add("b", 0)
+  rota.rename("b", "t")
+  rota.remove("t")
+  rota.rename("a", "b")
+  expect rota.member_list() == ["b", "d"] and credits(rota) == [-2.0 / 7.0, 0.0]
+  rota.add("e", 1)
+  expect rota.status("e")?.credit == 2.0 / 7.0
+}
+
 test "a renamed newcomer still gives back the credit of the member that it replaces" {
   var rota = rota_after_turns([5, 2], "a")
   rota.remove("b")

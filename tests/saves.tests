@@ -2,7 +2,7 @@
 
 import json
 import turns { Rota }
-import ./helpers { restart, rota_of, rota_with, spell }
+import ./helpers { credits, restart, rota_of, rota_with, spell }
 
 // Weights of 5 and 2, after one turn.
 const sample = `{"version":1,"denominator":"7","members":[`
@@ -134,6 +134,18 @@ test "a save can be edited, reordered and indented" {
   )
   var rota = Rota<Text>.restore(edited)
   expect spell(edit rota, 6) == "babbab"
+}
+
+// README.md gives this way.
+test "a member is taken out by moving it to removed, and not by deleting it" {
+  deleted = sample.replace(`,{"member":"b","weight":"2","suspended":false,"credit":"2"}`, "")
+  expect Rota<Text>.restore(deleted) fails :impossible_credit
+
+  var rota = Rota<Text>.restore(deleted.replace("[]", `[{"member":"b","credit":"2"}]`))
+  expect spell(edit rota, 3) == "aaa"
+  rota.add("b", 2)
+  expect credits(rota) == [-2.0 / 7.0, 2.0 / 7.0]
+  expect spell(edit rota, 6) == "baabaa"
 }
 
 // Restores the sample with one part of it replaced.

@@ -36,6 +36,16 @@ test "a suspension that a turn has seen isn't undone by resuming" {
   expect credits(rota) == [3.0 / 14.0, -7.0 / 10.0, 17.0 / 35.0]
 }
 
+test "new weights count as a change, even if a cycle is as long as it was" {
+  var rota = rota_after_turns([5, 1], "ab")
+  rota.set_weight("a", 1)
+  rota.set_weight("b", 5)
+  expect rota.skip_cycles(1) == Map.of_pairs([("a", 2), ("b", 4)])
+  expect rota.skip_cycles(1) == Map.of_pairs([("a", 1), ("b", 5)])
+  expect credits(rota) == [-1.0 / 3.0, 1.0 / 3.0]
+  expect spell(edit rota, 6) == "bbbabb"
+}
+
 // The rest have to be quick. If one played all its cycles out, it would run past a test's limit.
 
 test "skipping cycles from a fresh start keeps the place in the cycle" {
