@@ -98,6 +98,9 @@ pub spec fn have_same_terms(a: [Account], b: [Account]) -> Bool {
 
 pub spec fn credits_of(accounts: [Account]) -> [Int] { accounts.map(account => account.credit) }
 
+// The same credits, as numbers that a claim can add up and multiply without limit.
+pub spec fn as_ints(credits: [i128]) -> [Int] { credits.map(credit => credit) }
+
 pub spec fn credit_sum(accounts: [Account]) -> Int { accounts.sum(account => account.credit) }
 
 pub spec fn active_sum(accounts: [Account]) -> Int {

@@ -174,30 +174,30 @@ proof fn set_aside(amounts: [Int], includes: [Bool], at: Int) {
 
 pub proof fn adding_keeps_bound(
   members: [Int],
-  left: [Int],
+  removed: [Int],
   taken: Int,
   now_members: [Int],
-  now_left: [Int],
+  now_removed: [Int],
   unit: Int,
 ) {
-  require is_bounded(members + left, unit)
-  require if left.size == 0 {
-    now_members == members + [0] and now_left.size == 0
+  require is_bounded(members + removed, unit)
+  require if removed.size == 0 {
+    now_members == members + [0] and now_removed.size == 0
   } else {
-    0 <= taken < left.size
-      and now_members == members + [left[taken]]
-      and now_left == left.without(taken)
+    0 <= taken < removed.size
+      and now_members == members + [removed[taken]]
+      and now_removed == removed.without(taken)
   }
 
-  claim is_bounded(now_members + now_left, unit)
+  claim is_bounded(now_members + now_removed, unit)
 
-  if left.size == 0 {
-    new_account_keeps_bound(members + left, unit)
+  if removed.size == 0 {
+    new_account_keeps_bound(members + removed, unit)
   } else {
     move_keeps_bound(
-      members + left,
+      members + removed,
       members.size + taken,
-      now_members + now_left,
+      now_members + now_removed,
       members.size,
       unit,
     )
@@ -206,17 +206,23 @@ pub proof fn adding_keeps_bound(
 
 pub proof fn removing_keeps_bound(
   members: [Int],
-  left: [Int],
+  removed: [Int],
   at: Int,
   now_members: [Int],
-  now_left: [Int],
+  now_removed: [Int],
   unit: Int,
 ) {
-  require is_bounded(members + left, unit) and 0 <= at < members.size
-  require now_members == members.without(at) and now_left == left + [members[at]]
-  claim is_bounded(now_members + now_left, unit)
+  require is_bounded(members + removed, unit) and 0 <= at < members.size
+  require now_members == members.without(at) and now_removed == removed + [members[at]]
+  claim is_bounded(now_members + now_removed, unit)
 
-  move_keeps_bound(members + left, at, now_members + now_left, members.size + left.size - 1, unit)
+  move_keeps_bound(
+    members + removed,
+    at,
+    now_members + now_removed,
+    members.size + removed.size - 1,
+    unit,
+  )
 }
 
 pub proof fn swapping_keeps_bound(before: [Int], first: Int, second: Int, after: [Int], unit: Int) {
@@ -448,18 +454,18 @@ proof fn held_adds_up(
   }
 }
 
-// The members' credits, and then those that removed members left behind.
-pub spec fn all_credits(state: State, left: [Int]) -> [Int] {
-  state.shares.map(share => share.credit) + left
+// The members' credits, and then the removed members'.
+pub spec fn all_credits(state: State, removed: [Int]) -> [Int] {
+  state.shares.map(share => share.credit) + removed
 }
 
-proof fn turn_keeps_bound(state: State, left: [Int]) {
-  require state.is_ready() and is_bounded(all_credits(state, left), state.unit)
-  claim is_bounded(all_credits(state.step(), left), state.unit)
+proof fn turn_keeps_bound(state: State, removed: [Int]) {
+  require state.is_ready() and is_bounded(all_credits(state, removed), state.unit)
+  claim is_bounded(all_credits(state.step(), removed), state.unit)
 
-  spec before = all_credits(state, left)
-  spec after = all_credits(state.step(), left)
-  spec earned = state.shares.map(share => share.weight * state.rate) + left.map(_ => 0)
+  spec before = all_credits(state, removed)
+  spec after = all_credits(state.step(), removed)
+  spec earned = state.shares.map(share => share.weight * state.rate) + removed.map(_ => 0)
   spec picked = state.whose_turn()
   one_turn(state)
   winner_is_nearly_first(state.shares, state.unit)
@@ -473,26 +479,26 @@ proof fn turn_keeps_bound(state: State, left: [Int]) {
   }
 }
 
-pub proof fn turns_keep_bound(state: State, left: [Int], turns: Int) {
-  require state.is_ready() and is_bounded(all_credits(state, left), state.unit) and turns >= 0
-  claim is_bounded(all_credits(state.after(turns), left), state.unit)
+pub proof fn turns_keep_bound(state: State, removed: [Int], turns: Int) {
+  require state.is_ready() and is_bounded(all_credits(state, removed), state.unit) and turns >= 0
+  claim is_bounded(all_credits(state.after(turns), removed), state.unit)
 
   if turns > 0 {
-    turns_keep_bound(state, left, turns - 1)
+    turns_keep_bound(state, removed, turns - 1)
     many_turns(state, turns - 1)
-    turn_keeps_bound(state.after(turns - 1), left)
+    turn_keeps_bound(state.after(turns - 1), removed)
   }
 }
 
-pub proof fn bound_leaves_room(state: State, left: [Int]) {
-  require state.is_ready() and is_bounded(all_credits(state, left), state.unit)
-  require state.shares.size + left.size <= max_accounts and state.unit <= Int.max_value()
+pub proof fn bound_leaves_room(state: State, removed: [Int]) {
+  require state.is_ready() and is_bounded(all_credits(state, removed), state.unit)
+  require state.shares.size + removed.size <= max_accounts and state.unit <= Int.max_value()
   claim state.always_has_room()
 
   prove every turns: Turns { have_room(state.after(turns.count).shares) } by {
     spec later = state.after(max(turns.count, 0))
     many_turns(state, max(turns.count, 0))
-    turns_keep_bound(state, left, max(turns.count, 0))
-    each_is_small(all_credits(later, left), state.unit)
+    turns_keep_bound(state, removed, max(turns.count, 0))
+    each_is_small(all_credits(later, removed), state.unit)
   }
 }

@@ -81,8 +81,7 @@ pub proof fn credit_never_drifts(rota: Rota<Int>, member: Int) {
     -half_turns * rota.ledger.unit <= 2 * account.credit <= half_turns * rota.ledger.unit
   }
 
-  spec credits = credits_of(rota.ledger.accounts) + rota.left_behind()
-  drift.each_is_limited(credits, rota.ledger.unit)
+  drift.each_is_limited(rota.ledger.credits(), rota.ledger.unit)
 }
 
 // A member can't clear its debt by leaving and coming straight back, under its own name or a new
@@ -94,7 +93,7 @@ fn newcomer_takes_over(edit rota: Rota<Int>, leaver: Int, newcomer: Int, weight:
       and rota.account(newcomer) is some(now)
       and now.credit == was.credit
       and rota.ledger.unit == old rota.ledger.unit
-      and rota.left_behind() == (old rota).left_behind()
+      and rota.ledger.removed_credits == old rota.ledger.removed_credits
   }
 
   rota.remove(leaver)
@@ -262,7 +261,7 @@ fn turns_from_fresh_start(weights: [Count], count: Size) -> List<Int> {
 
   var rota = Rota<Int>.new()
   for member, weight in weights {
-    invariant rota.members.size == member and rota.ledger.vacated.size == 0
+    invariant rota.members.size == member and rota.ledger.removed_credits.size == 0
     invariant rota.ledger.total == weights[..member].sum()
       and rota.ledger.room() == Int.max_value() - rota.ledger.total
     invariant rota.is_valid() and not rota.ledger.is_prepared()
@@ -290,21 +289,23 @@ fn restarted(rota: Rota<Int>) -> Rota<Int> {
   // The same members are there or removed, in the same order, and with the same replacements.
   claim if succeeds {
     result.members.keys() == rota.members.keys()
-      and result.departed.keys() == rota.departed.keys()
-      and every owner: Int { result.stand_ins.get(owner) == rota.stand_ins.get(owner) }
+      and result.removed.keys() == rota.removed.keys()
+      and every owner: Int {
+        result.replacements.get(owner) == rota.replacements.get(owner)
+      }
   }
 
   // Nobody's weight, suspension or credit has changed.
   claim if succeeds {
     result.ledger.accounts == rota.ledger.accounts
-      and result.left_behind() == rota.left_behind()
+      and result.ledger.removed_credits == rota.ledger.removed_credits
       and (result.ledger.unit == rota.ledger.unit or rota.is_fresh())
   }
 
   claim if succeeds { rota.ledger.is_restored_as(result.ledger) }
 
   snapshot = rota.snapshot()
-  prove snapshot.credits() == credits_of(rota.ledger.accounts) + rota.left_behind()
+  prove snapshot.credits() == rota.ledger.credits()
   prove snapshot.members.map(present => present.weight)
     == rota.ledger.accounts.map(account => account.weight)
   prove snapshot.has_no_name_twice()

@@ -5,9 +5,10 @@
 // function tests what only a valid rota gives it, and laws.stet proves that those tests pass.
 
 import ./accounts {
-  Account, Unit, Weight, active_sum, active_weights, credit_sum, credits_of, deal, have_same_terms,
+  Account, Unit, Weight, active_sum, active_weights, as_ints, credit_sum, credits_of, deal,
+  have_same_terms,
 }
-import ./carry { is_exact, is_rounding_of }
+import ./carry { is_rounding_of }
 import ./cycles
 import ./drift {
   adding_keeps_bound, all_credits, is_bounded, max_accounts, removing_keeps_bound,
@@ -24,9 +25,9 @@ pub type Ledger {
   // The members' accounts.
   pub readonly accounts: List<Account> = [],
 
-  // The accounts of members that were removed and haven't been replaced, with the latest last. Only
-  // their credit is kept, as in a save. They're apart so that a turn doesn't have to look at them.
-  pub readonly vacated: List<Account> = [],
+  // The credits of members that were removed and haven't been replaced, with the latest last.
+  // They're apart so that a turn doesn't have to look at them.
+  pub readonly removed_credits: List<i128> = [],
 
   // The sum of the active weights.
   pub readonly total: Weight = 0,
@@ -46,12 +47,11 @@ pub type Ledger {
   // nothing.
   steady_weights: List<Weight>? = none,
 }
-  claim @accounts.size + @vacated.size <= max_accounts
-  claim have_no_terms(@vacated)
+  claim @accounts.size + @removed_credits.size <= max_accounts
   claim @total == active_sum(@accounts)
   claim @full_total == @accounts.sum(account => account.weight)
-  claim credit_sum(@accounts) + credit_sum(@vacated) == 0
-  claim is_bounded(credits_of(@accounts) + credits_of(@vacated), @unit)
+  claim credit_sum(@accounts) + as_ints(@removed_credits).sum() == 0
+  claim is_bounded(credits_of(@accounts) + as_ints(@removed_credits), @unit)
   claim @is_changed or (@total > 0 and @unit % @total == 0)
   claim if @steady_weights is some(weights) {
     state_with(weights, credits_of(@accounts), @unit).is_steady()
@@ -61,23 +61,25 @@ pub type Ledger {
 pub fn Ledger.new() -> Ledger { Ledger {} }
 
 // Returns a ledger with these accounts, or none if their credit couldn't be kept within the limit.
-pub fn Ledger.restored(take accounts: List<Account>, left_behind: [i128], unit: Unit) -> Ledger? {
-  spec credits = credits_of(old accounts) + limit.exact(left_behind)
+pub fn Ledger.restored(
+  take accounts: List<Account>,
+  take removed_credits: List<i128>,
+  unit: Unit,
+) -> Ledger? {
+  spec credits = credits_of(old accounts) + as_ints(old removed_credits)
   claim (result is not none) == (credits.size <= max_accounts and is_bounded(credits, unit))
   claim if result is some(ledger) {
     ledger.accounts == old accounts
-      and credits_of(ledger.vacated) == limit.exact(left_behind)
+      and ledger.removed_credits == old removed_credits
       and ledger.unit == unit
       and ledger.is_prepared() == (ledger.total > 0 and unit % ledger.total == 0)
   }
 
-  vacated = left_behind.map(credit => Account { weight: 0, credit })
-  prove credits_of(vacated) == limit.exact(left_behind)
-  if accounts.size + vacated.size > max_accounts { return none }
-  all = (accounts + vacated).map(account => account.credit)
-  prove limit.exact(all) == credits
+  if accounts.size + removed_credits.size > max_accounts { return none }
+  all = accounts.map(account => account.credit) + removed_credits
+  prove as_ints(all) == credits
   if not is_within_limit(all, unit) { return none }
-  prove credit_sum(accounts) + credit_sum(vacated) == 0
+  prove credit_sum(accounts) + as_ints(removed_credits).sum() == 0
 
   var total: Weight = 0, full_total: Weight = 0
   for at, account in accounts {
@@ -95,19 +97,19 @@ pub fn Ledger.restored(take accounts: List<Account>, left_behind: [i128], unit: 
     proof no_credit_is_steady(accounts, total, unit)
   }
 
-  Ledger { accounts, vacated, total, full_total, unit, is_changed, steady_weights }
+  Ledger { accounts, removed_credits, total, full_total, unit, is_changed, steady_weights }
 }
 
 // The unit to save the credits in. If the next turn would drop the present one, a restored ledger
 // mustn't keep it, or large units could round their credits to different floats.
 pub fn Ledger.unit_to_save(self) -> Unit {
-  spec credits = credits_of(@accounts) + credits_of(@vacated)
+  spec credits = @credits()
   claim result == @unit or every credit in credits { credit == 0 }
   claim is_bounded(credits, result) by {
     if result != @unit { drift.no_credit_is_bounded(credits, result) }
   }
 
-  if @is_changed and have_no_credit(@accounts) and have_no_credit(@vacated) { 1 } else { @unit }
+  if @is_changed and @has_no_credit() { 1 } else { @unit }
 }
 
 // How much more weight would fit.
@@ -117,29 +119,29 @@ pub fn Ledger.room(self) -> Weight {
   Int.max_value() - @full_total
 }
 
-// Opens an account, with the credit of the vacated one at `vacancy`. That's none only if there are
-// no vacated accounts.
-pub fn Ledger.add(edit self, weight: Weight, vacancy: Size?) {
+// Opens an account, with the removed member's credit that's at `taken`. That's none only if there
+// are no such credits.
+pub fn Ledger.add(edit self, weight: Weight, taken: Size?) {
   require weight <= @room()
   claim @unit == old @unit
-  claim if vacancy is some(at) {
-    @accounts == old @accounts + [Account { weight, credit: (old @vacated)[at].credit }]
-      and @vacated == (old @vacated).without(at)
+  claim if taken is some(at) {
+    @accounts == old @accounts + [Account { weight, credit: (old @removed_credits)[at] }]
+      and @removed_credits == (old @removed_credits).without(at)
   } else {
-    @accounts == old @accounts + [Account { weight, credit: 0 }] and @vacated.is_empty()
+    @accounts == old @accounts + [Account { weight, credit: 0 }] and @removed_credits.is_empty()
   }
 
-  has_place = if vacancy is some(at) {
-    at < @vacated.size
+  has_place = if taken is some(at) {
+    at < @removed_credits.size
   } else {
-    @vacated.is_empty() and @accounts.size < max_accounts
+    @removed_credits.is_empty() and @accounts.size < max_accounts
   }
 
   if not has_place { panic("a newcomer has a place") }
 
   // So there's room in the active total too.
   prove @total <= @full_total
-  credit = if vacancy is some(at) { @vacated.remove(at).credit } else { 0 }
+  credit = if taken is some(at) { @removed_credits.remove(at) } else { 0 }
   @accounts.push(Account { weight, credit })
   @total += weight
   @full_total += weight
@@ -147,10 +149,10 @@ pub fn Ledger.add(edit self, weight: Weight, vacancy: Size?) {
   @steady_weights = none
   proof adding_keeps_bound(
     credits_of(old @accounts),
-    credits_of(old @vacated),
-    vacancy else 0,
+    as_ints(old @removed_credits),
+    taken else 0,
     credits_of(@accounts),
-    credits_of(@vacated),
+    as_ints(@removed_credits),
     @unit,
   )
 }
@@ -158,7 +160,7 @@ pub fn Ledger.add(edit self, weight: Weight, vacancy: Size?) {
 // Gives an account new terms, and leaves its credit alone.
 pub fn Ledger.change(edit self, at: Size, weight: Weight, is_suspended: Bool) {
   require at < @accounts.size and weight - @accounts[at].weight <= @room()
-  claim @unit == old @unit and @vacated == old @vacated
+  claim @unit == old @unit and @removed_credits == old @removed_credits
   claim @accounts
     == (old @accounts).with_item_at(at, Account { ..(old @accounts)[at], weight, is_suspended })
 
@@ -174,7 +176,7 @@ pub fn Ledger.change(edit self, at: Size, weight: Weight, is_suspended: Bool) {
 pub fn Ledger.swap_credit(edit self, first: Size, second: Size) {
   require first < second < @accounts.size
   spec before = old @accounts
-  claim @unit == old @unit and @vacated == old @vacated
+  claim @unit == old @unit and @removed_credits == old @removed_credits
   claim @accounts
     == before
       .with_item_at(first, Account { ..before[first], credit: before[second].credit })
@@ -185,13 +187,7 @@ pub fn Ledger.swap_credit(edit self, first: Size, second: Size) {
   @accounts[second].credit = credit
   @is_changed = true
   @steady_weights = none
-  proof swapping_keeps_bound(
-    credits_of(old @accounts) + credits_of(@vacated),
-    first,
-    second,
-    credits_of(@accounts) + credits_of(@vacated),
-    @unit,
-  )
+  proof swapping_keeps_bound((old self).credits(), first, second, @credits(), @unit)
 }
 
 // Closes an account, and sets its credit aside for a later `add`. Cancelling that against the
@@ -199,64 +195,58 @@ pub fn Ledger.swap_credit(edit self, first: Size, second: Size) {
 pub fn Ledger.remove(edit self, at: Size) {
   require at < @accounts.size
   claim @unit == old @unit and @accounts == (old @accounts).without(at)
-  claim @vacated == old @vacated + [Account { weight: 0, credit: (old @accounts)[at].credit }]
+  claim @removed_credits == old @removed_credits + [(old @accounts)[at].credit]
 
   account = @accounts.remove(at)
   @total -= account.active_weight()
   @full_total -= account.weight
-  @vacated.push(Account { weight: 0, credit: account.credit })
+  @removed_credits.push(account.credit)
   @is_changed = true
   @steady_weights = none
   proof removing_keeps_bound(
     credits_of(old @accounts),
-    credits_of(old @vacated),
+    as_ints(old @removed_credits),
     at,
     credits_of(@accounts),
-    credits_of(@vacated),
+    as_ints(@removed_credits),
     @unit,
   )
 }
 
 // Returns the same credits, in a unit that suits the present weights.
 pub fn Ledger.prepared(take self) -> Ledger {
-  claim result.total == old @total and result.vacated.size == old @vacated.size
+  claim result.total == old @total and result.removed_credits.size == old @removed_credits.size
   claim have_same_terms(result.accounts, old @accounts)
   claim result.total == 0 or (not result.is_changed and result.state().is_ready())
   claim if (old self).is_prepared() { result == old self }
 
   // Credit is carried exactly, as long as some multiple of the total that fits in an Int is a
   // common denominator.
-  spec before = (old self).all_accounts()
-  spec is_unchanged = every at, account in result.all_accounts() {
-    account.credit * old @unit == before[at].credit * result.unit
+  spec before = (old self).credits()
+  spec is_unchanged = every at, credit in result.credits() {
+    credit * old @unit == before[at] * result.unit
   }
 
   claim every unit: Unit {
-    if old @total > 0 and unit % old @total == 0 and is_exact(before, old @unit, unit) {
-      is_unchanged
-    }
+    if old @total > 0 and unit % old @total == 0 and (old self).is_exact_in(unit) { is_unchanged }
   }
 
   claim if old @unit * old @total <= Int.max_value() { is_unchanged }
 
   // Otherwise each credit moves toward 0, by less than 1 / 2^62 of a turn for each account.
   claim is_unchanged or result.unit >= 1 << 62
-  claim every at, account in result.all_accounts() {
-    is_rounding_of(
-      account.credit * old @unit,
-      before[at].credit * result.unit,
-      before.size * old @unit,
-    )
+  claim every at, credit in result.credits() {
+    is_rounding_of(credit * old @unit, before[at] * result.unit, before.size * old @unit)
   }
 
   if not @is_changed or @total == 0 { return self }
 
-  if have_no_credit(@accounts) and have_no_credit(@vacated) {
+  if @has_no_credit() {
     @unit = @total
     @is_changed = false
     @steady_weights = active_weights(@accounts)
     proof no_credit_is_steady(@accounts, @total, @unit)
-    proof drift.no_credit_is_bounded(credits_of(@accounts) + credits_of(@vacated), @unit)
+    proof drift.no_credit_is_bounded(@credits(), @unit)
     return self
   }
 
@@ -270,14 +260,15 @@ pub fn Ledger.prepared(take self) -> Ledger {
 
     // They're converted together, since it's together that their credits add up to 0.
     member_count = @accounts.size
-    @accounts.extend(@vacated)
-    prove credits_of(@accounts) == credits_of(old @accounts) + credits_of(old @vacated)
+    @accounts.grow_by(@removed_credits.size, Account { weight: 0 })
+    for at, credit in @removed_credits { @accounts[member_count + at].credit = credit }
+    prove credits_of(@accounts) == before
     unit = carry.unit_for(@accounts, @total, @unit)
     carry.convert(edit @accounts, @unit, unit)
-    spec converted = copy @accounts
-    @vacated = @accounts.split_off(member_count)
-    prove @accounts + @vacated == converted
-    prove credits_of(@accounts) + credits_of(@vacated) == credits_of(converted)
+    spec converted = credits_of(@accounts)
+    for at, edit credit in @removed_credits { credit = @accounts[member_count + at].credit }
+    @accounts.truncate(member_count)
+    prove @credits() == converted
     prove have_same_terms(@accounts, old @accounts)
     prove active_sum(@accounts) == @total
     @unit = unit
@@ -286,6 +277,11 @@ pub fn Ledger.prepared(take self) -> Ledger {
   @is_changed = false
   prove total_weight(shares_of(@accounts)) == @total
   self
+}
+
+// Whether nobody has any credit, even a removed member.
+fn Ledger.has_no_credit(self) -> Bool {
+  have_no_credit(@accounts) and @removed_credits.all(credit => credit == 0)
 }
 
 fn have_no_credit(accounts: [Account]) -> Bool { accounts.all(account => account.credit == 0) }
@@ -299,7 +295,7 @@ pub fn Ledger.next(edit self) -> Size? {
       and @accounts[at].active_weight() > 0
       and at == start.whose_turn()
       and @state() == start.step()
-      and @vacated == (old self).prepared().vacated
+      and @removed_credits == (old self).prepared().removed_credits
       and not @is_changed
   } else {
     self == old self
@@ -317,7 +313,7 @@ pub fn Ledger.next(edit self) -> Size? {
   proof bound_lasts(self, 1)
   picked = deal(edit @accounts, @total, @unit)
   proof with_own_weights(@accounts, @unit)
-  prove all_credits(@state(), credits_of(@vacated)) == credits_of(@accounts) + credits_of(@vacated)
+  prove all_credits(@state(), as_ints(@removed_credits)) == @credits()
   picked
 }
 
@@ -357,7 +353,9 @@ pub fn Ledger.skip_cycles(edit self, count: Int) -> List<Int> {
   claim if turns == 0 {
     self == old self
   } else {
-    @state() == start.after(turns) and @vacated == (old self).prepared().vacated and not @is_changed
+    @state() == start.after(turns)
+      and @removed_credits == (old self).prepared().removed_credits
+      and not @is_changed
   }
 
   claim result.size == @accounts.size
@@ -379,7 +377,7 @@ pub fn Ledger.skip_cycles(edit self, count: Int) -> List<Int> {
   is_steady = was_steady or cycles.skip(edit @accounts, @total, @unit, count)
   if is_steady and @steady_weights is none { @steady_weights = active_weights(@accounts) }
   proof with_own_weights(@accounts, @unit)
-  prove all_credits(@state(), credits_of(@vacated)) == credits_of(@accounts) + credits_of(@vacated)
+  prove all_credits(@state(), as_ints(@removed_credits)) == @credits()
   proof many_turns(start, turns)
   prove turns * start.rate == count * @unit
   prove every at in 0..before.size {
@@ -397,11 +395,13 @@ pub fn Ledger.skip_cycles(edit self, count: Int) -> List<Int> {
   List.filled_by(before.size, at => cycles.turns_had(before[at], @accounts[at], @unit, count))
 }
 
-spec fn have_no_terms(accounts: [Account]) -> Bool {
-  every account in accounts { account.weight == 0 and not account.is_suspended }
-}
+// The members' credits, and then the removed members'.
+pub spec fn Ledger.credits(self) -> [Int] { credits_of(@accounts) + as_ints(@removed_credits) }
 
-pub spec fn Ledger.all_accounts(self) -> [Account] { @accounts + @vacated }
+// Whether every credit is a whole number of parts in another unit.
+spec fn Ledger.is_exact_in(self, unit: Int) -> Bool {
+  every credit in @credits() { credit * unit % @unit == 0 }
+}
 
 pub spec fn Ledger.state(self) -> State { state_of(@accounts, @total, @unit) }
 
@@ -410,7 +410,7 @@ pub spec fn Ledger.is_prepared(self) -> Bool { not @is_changed }
 // Whether `restored` is what saving and restoring this ledger gives.
 pub spec fn Ledger.is_restored_as(self, restored: Ledger) -> Bool {
   restored.accounts == @accounts
-    and credits_of(restored.vacated) == credits_of(@vacated)
+    and restored.removed_credits == @removed_credits
     and restored.unit == @unit_to_save()
     and restored.is_prepared() == (restored.total > 0 and restored.unit % restored.total == 0)
 }
@@ -419,9 +419,8 @@ pub spec fn Ledger.is_restored_as(self, restored: Ledger) -> Bool {
 pub proof fn restoring_keeps_start(saved: Ledger, restored: Ledger) {
   require saved.is_restored_as(restored) and saved.total > 0
   claim restored.prepared().state() == saved.prepared().state()
-  claim restored.prepared().vacated == saved.prepared().vacated
+  claim restored.prepared().removed_credits == saved.prepared().removed_credits
 
-  prove restored.vacated == saved.vacated
   prove restored.total == saved.total
 }
 
@@ -437,14 +436,14 @@ proof fn no_credit_is_steady(accounts: [Account], total: Int, unit: Int) {
 proof fn bound_lasts(ledger: Ledger, turns: Int) {
   require ledger.is_prepared() and turns >= 0
 
-  spec left = credits_of(ledger.vacated)
-  claim is_bounded(all_credits(ledger.state().after(turns), left), ledger.unit)
+  spec removed = as_ints(ledger.removed_credits)
+  claim is_bounded(all_credits(ledger.state().after(turns), removed), ledger.unit)
   claim ledger.state().always_has_room() and have_room(ledger.state().shares)
   claim have_room(ledger.state().after(turns).shares)
 
-  prove all_credits(ledger.state(), left) == credits_of(ledger.accounts) + left
-  drift.turns_keep_bound(ledger.state(), left, turns)
-  drift.bound_leaves_room(ledger.state(), left)
+  prove all_credits(ledger.state(), removed) == ledger.credits()
+  drift.turns_keep_bound(ledger.state(), removed, turns)
+  drift.bound_leaves_room(ledger.state(), removed)
   room_lasts(ledger.state(), 0)
   room_lasts(ledger.state(), turns)
 }

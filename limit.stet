@@ -3,20 +3,20 @@
 // It isn't enough that each credit is within 3/2 * (n - 1) turns. Two members that were both near
 // that could be pushed past it by later turns, so every group is tested.
 
-import ./accounts { Unit }
+import ./accounts { Unit, as_ints }
 import ./drift { is_bounded, max_accounts }
 
 // Whether the credits add up to 0, and no k of the n hold more than 3/2 * k * (n - k) turns.
 pub fn is_within_limit(take credits: List<i128>, unit: Unit) -> Bool {
   require credits.size <= max_accounts
-  claim result == is_bounded(exact(old credits), unit)
+  claim result == is_bounded(as_ints(old credits), unit)
 
   // Of all the groups of one size, the one with the largest credits holds the most.
   credits.sort_with((a, b) => a > b)
   proof permutation_map(credits, old credits, credit => credit)
-  spec sorted = exact(credits)
-  prove is_bounded(sorted, unit) == is_bounded(exact(old credits), unit) by {
-    drift.order_is_ignored(sorted, exact(old credits), unit)
+  spec sorted = as_ints(credits)
+  prove is_bounded(sorted, unit) == is_bounded(as_ints(old credits), unit) by {
+    drift.order_is_ignored(sorted, as_ints(old credits), unit)
   }
 
   var held: i128 = 0
@@ -40,5 +40,3 @@ pub fn is_within_limit(take credits: List<i128>, unit: Unit) -> Bool {
 
   held == 0
 }
-
-pub spec fn exact(credits: [i128]) -> [Int] { credits.map(credit => credit) }

@@ -27,12 +27,12 @@ fn Rota.snapshot(self) -> Snapshot<Member> {
     }
   })
 
-  for owner, newcomer in @stand_ins {
+  for owner, newcomer in @replacements {
     invariant members.size == @members.size
     invariant not @is_valid() or every at, present in members {
       @has_terms_of(at, present) and every other: Member {
         (present.replaces == some(other))
-          == (not _rest.has(other) and @stand_ins.get(other) == some(present.member))
+          == (not _rest.has(other) and @replacements.get(other) == some(present.member))
       }
     }
 
@@ -40,9 +40,9 @@ fn Rota.snapshot(self) -> Snapshot<Member> {
     members[at].replaces = some(owner)
   }
 
-  removed = List.filled_by(@departed.size, at => Removed<Member> {
-    member: @departed.key_at(at),
-    credit: @ledger.vacated[in_range(at, @ledger.vacated.size)].credit,
+  removed = List.filled_by(@removed.size, at => Removed<Member> {
+    member: @removed.key_at(at),
+    credit: @ledger.removed_credits[in_range(at, @ledger.removed_credits.size)],
   })
 
   Snapshot { denominator: @ledger.unit_to_save(), members, removed }
@@ -70,7 +70,7 @@ fn rota_from<Member: Key + Copy + Owned>(snapshot: Snapshot<Member>) -> Rota<Mem
   claim if fails :impossible_credit { not snapshot.has_possible_credit() }
   claim not (fails :not_a_save) and not (fails :unknown_version)
 
-  var members = Set<Member>(), departed = Set<Member>(), stand_ins = Map<Member, Member>()
+  var members = Set<Member>(), removed = Set<Member>(), replacements = Map<Member, Member>()
   for at, present in snapshot.members {
     invariant members.size == at
     invariant every done in 0..at { members.key_at(done) == snapshot.members[done].member }
@@ -78,35 +78,38 @@ fn rota_from<Member: Key + Copy + Owned>(snapshot: Snapshot<Member>) -> Rota<Mem
     if not members.add(present.member) { fail :duplicate_member }
   }
 
-  for at, gone in snapshot.removed {
-    invariant departed.size == at
-    invariant every done in 0..at { departed.key_at(done) == snapshot.removed[done].member }
-    invariant every member: Member { not (members.has(member) and departed.has(member)) }
+  for at, entry in snapshot.removed {
+    invariant removed.size == at
+    invariant every done in 0..at { removed.key_at(done) == snapshot.removed[done].member }
+    invariant every member: Member { not (members.has(member) and removed.has(member)) }
 
-    if members.has(gone.member) or not departed.add(gone.member) { fail :duplicate_member }
+    if members.has(entry.member) or not removed.add(entry.member) { fail :duplicate_member }
   }
 
   for at, present in snapshot.members {
     invariant every other: Member {
-      if stand_ins.get(other) is some(newcomer) {
+      if replacements.get(other) is some(newcomer) {
         members.position(newcomer) is some(done)
           and done < at
           and snapshot.members[done].replaces == some(other)
           and not members.has(other)
-          and not departed.has(other)
+          and not removed.has(other)
       }
     }
 
     invariant every done in snapshot.members[..at] {
-      if done.replaces is some(other) { stand_ins.get(other) == some(done.member) }
+      if done.replaces is some(other) { replacements.get(other) == some(done.member) }
     }
 
     owner = present.replaces else continue
-    if members.has(owner) or departed.has(owner) or stand_ins.has(owner) { fail :duplicate_member }
-    stand_ins[owner] = present.member
+    if members.has(owner) or removed.has(owner) or replacements.has(owner) {
+      fail :duplicate_member
+    }
+
+    replacements[owner] = present.member
   }
 
-  Rota { members, departed, stand_ins, ledger: ledger_from(snapshot) }
+  Rota { members, removed, replacements, ledger: ledger_from(snapshot) }
 }
 
 fn ledger_from<Member>(snapshot: Snapshot<Member>) -> Ledger fails RestoreProblem {
@@ -115,7 +118,7 @@ fn ledger_from<Member>(snapshot: Snapshot<Member>) -> Ledger fails RestoreProble
     result.unit == snapshot.denominator
       and result.accounts.size == snapshot.members.size
       and (every at, present in snapshot.members { present.is_for(result.accounts[at]) })
-      and credits_of(result.vacated) == snapshot.removed.map(gone => gone.credit)
+      and result.removed_credits == snapshot.removed.map(entry => entry.credit)
   }
 
   if snapshot.members.any(present => present.weight < 0) { fail :negative_weight }
@@ -136,23 +139,23 @@ fn ledger_from<Member>(snapshot: Snapshot<Member>) -> Ledger fails RestoreProble
   }
 
   if snapshot.denominator <= 0 { fail :impossible_credit }
-  left_behind = snapshot.removed.map(gone => gone.credit)
-  prove credits_of(accounts) + limit.exact(left_behind) == snapshot.credits()
-  Ledger.restored(accounts, left_behind, snapshot.denominator) else fail :impossible_credit
+  removed_credits = snapshot.removed.map(entry => entry.credit)
+  prove credits_of(accounts) + as_ints(removed_credits) == snapshot.credits()
+  Ledger.restored(accounts, removed_credits, snapshot.denominator) else fail :impossible_credit
 }
 
 // Whether a snapshot has just this rota's members, removed members and replacements, in their order
 // and with their terms and credit.
 spec fn Rota.is_shown_by(self, snapshot: Snapshot<Member>) -> Bool {
   snapshot.members.size == @members.size
-    and snapshot.removed.size == @departed.size
+    and snapshot.removed.size == @removed.size
     and (every at, present in snapshot.members {
       @has_terms_of(at, present) and every owner: Member {
-        (present.replaces == some(owner)) == (@stand_ins.get(owner) == some(present.member))
+        (present.replaces == some(owner)) == (@replacements.get(owner) == some(present.member))
       }
     })
-    and every at, gone in snapshot.removed {
-      gone.member == @departed.key_at(at) and gone.credit == @ledger.vacated[at].credit
+    and every at, entry in snapshot.removed {
+      entry.member == @removed.key_at(at) and entry.credit == @ledger.removed_credits[at]
     }
 }
 

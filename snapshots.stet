@@ -75,9 +75,9 @@ pub fn encode<Member: Json>(snapshot: Snapshot<Member>) -> Text {
     replaces: present.replaces.map(owner => json.encode_raw(owner)),
   })
 
-  removed = snapshot.removed.map(gone => RemovedEntry {
-    member: json.encode_raw(gone.member),
-    credit: gone.credit.text(),
+  removed = snapshot.removed.map(entry => RemovedEntry {
+    member: json.encode_raw(entry.member),
+    credit: entry.credit.text(),
   })
 
   json.encode(Document {
@@ -153,9 +153,9 @@ pub spec fn Snapshot.has_no_name_twice<Member: Key>(self) -> Bool {
     and (every i, first in @removed {
       every j, second in @removed { i == j or first.member != second.member }
     })
-    and every gone in @removed {
+    and every entry in @removed {
       every present in @members {
-        present.member != gone.member and present.replaces != some(gone.member)
+        present.member != entry.member and present.replaces != some(entry.member)
       }
     }
 }
@@ -177,7 +177,7 @@ pub spec fn Snapshot.has_possible_credit(self) -> Bool {
 }
 
 pub spec fn Snapshot.credits(self) -> [Int] {
-  @members.map(present => present.credit) + @removed.map(gone => gone.credit)
+  @members.map(present => present.credit) + @removed.map(entry => entry.credit)
 }
 
 pub spec fn Present.is_for(self, account: Account) -> Bool {

@@ -12,11 +12,10 @@ must only panic explicitly
 part laws, saving
 
 import json { Json }
-import ./accounts { Account, credits_of, have_same_terms }
+import ./accounts { Account, as_ints, credits_of, have_same_terms }
 import ./drift
 import ./fairness { is_close_to_share, is_fresh, turns_match_shares, within_one_turn }
 import ./ledger { Ledger }
-import ./limit
 import ./schedule { is_fair_pick, many_turns, one_turn }
 import ./snapshots { Present, Removed, Snapshot }
 
@@ -59,11 +58,11 @@ pub type Rota<Member: Key + Copy + Owned> {
   members: Set<Member>,
 
   // The members that were removed and haven't come back or been replaced, with the latest last.
-  departed: Set<Member>,
+  removed: Set<Member>,
 
   // The members that were replaced since the last turn, each with the newcomer that has its credit.
   // Until a turn is taken, such a member can still come back and have it.
-  stand_ins: Map<Member, Member>,
+  replacements: Map<Member, Member>,
   ledger: Ledger,
 }
   // Rota has no claim on its values, since a caller with any claim of its own would have to prove
@@ -88,9 +87,9 @@ pub type Rota<Member: Key + Copy + Owned> {
 
 pub fn Rota.new() -> Rota<Member> {
   claim result.is_valid()
-  claim result.is_fresh() and result.members.size == 0 and result.left_behind().size == 0
+  claim result.is_fresh() and result.members.size == 0 and result.ledger.removed_credits.size == 0
 
-  Rota { members: Set(), departed: Set(), stand_ins: Map(), ledger: Ledger.new() }
+  Rota { members: Set(), removed: Set(), replacements: Map(), ledger: Ledger.new() }
 }
 
 // Registers a member. It starts with no credit, unless it comes back or takes the place of one that
@@ -106,27 +105,27 @@ pub fn Rota.add(edit self, take member: Member, weight: Int) fails Problem {
   }
 
   // Nobody else is affected, except that a newcomer has to give this member's credit back.
-  spec heir = (old @stand_ins).get(old member) else old member
+  spec taker = (old @replacements).get(old member) else old member
   claim @ledger.unit == old @ledger.unit
   claim every other: Member {
     if (old self).account(other) is some(was) {
       @account(other) is some(now)
-        and now == Account { ..was, credit: if other == heir { now.credit } else { was.credit } }
+        and now == Account { ..was, credit: if other == taker { now.credit } else { was.credit } }
     }
   }
 
-  // A departed member takes its own credit. Otherwise the heir takes that of the last departed
-  // member, if there is one. Nobody takes that credit again.
-  spec left = (old self).left_behind()
-  spec taken = (old @departed).position(old member) else left.size - 1
+  // A removed member takes its own credit. Otherwise this member, or the newcomer that had to give
+  // its credit back, takes that of the last removed one, if any. Nobody takes that credit again.
+  spec kept = old @ledger.removed_credits
+  spec taken = (old @removed).position(old member) else kept.size - 1
   claim if (old self).is_valid() and succeeds {
-    @account(heir) is some(account)
-      and if left.size == 0 {
-        account.credit == 0 and @left_behind().size == 0
+    @account(taker) is some(account)
+      and if kept.size == 0 {
+        account.credit == 0 and @ledger.removed_credits.size == 0
       } else {
-        account.credit == left[taken]
-          and @left_behind() == left.without(taken)
-          and identical(@departed.keys(), (old @departed).keys().without(taken))
+        account.credit == kept[taken]
+          and @ledger.removed_credits == kept.without(taken)
+          and identical(@removed.keys(), (old @removed).keys().without(taken))
       }
   }
 
@@ -136,17 +135,17 @@ pub fn Rota.add(edit self, take member: Member, weight: Int) fails Problem {
 
   // With this tested, a caller's proof can use the claims on weights without `is_valid`.
   if @members.size != @ledger.accounts.size { panic("every member has an account") }
-  vacancy = @departed.position(member) else Size.of(@departed.size - 1)
-  stand_in = @stand_ins.swap_remove(member)
-  if vacancy is some(at) {
-    owner = copy @departed.key_at(at)
-    if owner != member { @stand_ins[owner] = stand_in else member }
-    remove_in_order(edit @departed, at)
+  taken_at = @removed.position(member) else Size.of(@removed.size - 1)
+  holder = @replacements.swap_remove(member)
+  if taken_at is some(at) {
+    owner = copy @removed.key_at(at)
+    if owner != member { @replacements[owner] = holder else member }
+    remove_in_order(edit @removed, at)
   }
 
   @members.put(member)
-  @ledger.add(weight, vacancy)
-  if stand_in is some(newcomer) {
+  @ledger.add(weight, taken_at)
+  if holder is some(newcomer) {
     last = in_range(@members.size - 1, @ledger.accounts.size)
     @ledger.swap_credit(in_range(@members.position(newcomer), last), last)
   }
@@ -158,8 +157,8 @@ pub fn Rota.remove(edit self, member: read Member) fails Problem {
   claim fails == not (old @members).has(member)
   claim if fails { identical(self, old self) }
   claim if (old self).is_valid() and (old self).account(member) is some(was) {
-    @left_behind() == (old self).left_behind() + [was.credit]
-      and identical(@departed.keys(), (old @departed).keys() + [(old self).owner_of(member)])
+    @ledger.removed_credits == old @ledger.removed_credits + [was.credit]
+      and identical(@removed.keys(), (old @removed).keys() + [(old self).owner_of(member)])
   }
 
   claim @account(member) is none
@@ -168,8 +167,8 @@ pub fn Rota.remove(edit self, member: read Member) fails Problem {
 
   at = @position_of(member)
   owner = @owner_of(member)
-  @stand_ins.swap_remove(owner)
-  @departed.put(owner)
+  @replacements.swap_remove(owner)
+  @removed.put(owner)
   @ledger.remove(at)
   remove_in_order(edit @members, at)
   proof filter_drops_one((old @members).keys(), at, other => other != member)
@@ -190,7 +189,7 @@ pub fn Rota.rename(edit self, member: read Member, take name: Member) fails Prob
   }
 
   claim if fails or new_name == member { identical(self, before) }
-  claim @ledger == before.ledger and identical(@departed, before.departed)
+  claim @ledger == before.ledger and identical(@removed, before.removed)
   claim if succeeds {
     before.members.position(member) is some(at)
       and identical(@members.keys(), before.members.keys().with_item_at(at, new_name))
@@ -198,7 +197,7 @@ pub fn Rota.rename(edit self, member: read Member, take name: Member) fails Prob
 
   // Nothing is kept under the old name, so adding it adds a newcomer.
   claim if before.is_valid() and succeeds and new_name != member {
-    not @members.has(member) and not @departed.has(member) and not @stand_ins.has(member)
+    not @members.has(member) and not @removed.has(member) and not @replacements.has(member)
   }
 
   // Everyone keeps their own credit, even those that have yet to come back for it.
@@ -210,15 +209,15 @@ pub fn Rota.rename(edit self, member: read Member, take name: Member) fails Prob
 
   if not @members.has(member) { fail :unknown_member }
   if name == member { return }
-  if @members.has(name) or @departed.has(name) { fail :duplicate_member }
+  if @members.has(name) or @removed.has(name) { fail :duplicate_member }
 
   owner = @owner_of(member)
   if name == owner {
-    @stand_ins.swap_remove(owner)
-  } else if @stand_ins.has(name) {
+    @replacements.swap_remove(owner)
+  } else if @replacements.has(name) {
     fail :duplicate_member
   } else if owner != member {
-    @stand_ins[owner] = name
+    @replacements[owner] = name
   }
 
   // The new name goes last, and so moves into the gap that the old one leaves.
@@ -297,17 +296,18 @@ pub fn Rota.next(edit self) -> Member? {
   }
 
   // Removed members' credit stays as it is, unless a change has to round it.
-  claim @ledger.vacated == (old @ledger).prepared().vacated and identical(@departed, old @departed)
+  claim @ledger.removed_credits == (old @ledger).prepared().removed_credits
+    and identical(@removed, old @removed)
 
   // Nobody's weight changes, and nobody's suspension ends.
   claim identical(@members, old @members)
     and have_same_terms(@ledger.accounts, old @ledger.accounts)
 
   // A turn makes every replacement final.
-  claim result is none or @stand_ins.is_empty()
+  claim result is none or @replacements.is_empty()
 
   at = try @ledger.next()
-  if not @stand_ins.is_empty() { @stand_ins = Map() }
+  if not @replacements.is_empty() { @replacements = Map() }
   @members.key_at(in_range(at, @members.size))
 }
 
@@ -334,8 +334,8 @@ pub fn Rota.skip_cycles(edit self, count: Count) -> Map<Member, Int> fails Probl
     identical(self, old self)
   } else {
     @ledger.state() == start.after(skipped)
-      and @ledger.vacated == (old @ledger).prepared().vacated
-      and @stand_ins.is_empty()
+      and @ledger.removed_credits == (old @ledger).prepared().removed_credits
+      and @replacements.is_empty()
   }
 
   claim if succeeds {
@@ -346,12 +346,12 @@ pub fn Rota.skip_cycles(edit self, count: Count) -> Map<Member, Int> fails Probl
   }
 
   claim identical(@members, old @members)
-    and identical(@departed, old @departed)
+    and identical(@removed, old @removed)
     and have_same_terms(@ledger.accounts, old @ledger.accounts)
 
   if @ledger.total.checked_mul(count) is none { fail :too_many_turns }
   counts = @ledger.skip_cycles(count)
-  if count > 0 and @ledger.total > 0 { @stand_ins = Map() }
+  if count > 0 and @ledger.total > 0 { @replacements = Map() }
   var by_member = Map<Member, Int>()
   for at in 0..@members.size {
     invariant by_member.size == at
@@ -403,11 +403,12 @@ fn in_range(position: Int?, size: Size) -> Size {
   if position is some(at) and 0 <= at < size { at } else { panic("every member has an account") }
 }
 
-// Whose credit a member holds. That's its own, unless it's standing in for another.
+// Whose credit a member holds. That's its own, unless it's a newcomer whose replacement isn't
+// final.
 fn Rota.owner_of(self, member: read Member) -> Member {
-  claim @stand_ins.get(result) == member or (result == member and not @is_stand_in(member))
+  claim @replacements.get(result) == member or (result == member and not @is_replacing(member))
 
-  for owner, newcomer in @stand_ins {
+  for owner, newcomer in @replacements {
     if newcomer == member { return owner }
   }
 
@@ -446,16 +447,16 @@ fn remove_in_order<Member: Key + Copy + Owned>(edit set: Set<Member>, at: Size) 
 // valid ones, and each method keeps them so.
 spec fn Rota.is_valid(self) -> Bool {
   @members.size == @ledger.accounts.size
-    and @departed.size == @ledger.vacated.size
-    and (every member: Member { not (@members.has(member) and @departed.has(member)) })
+    and @removed.size == @ledger.removed_credits.size
+    and (every member: Member { not (@members.has(member) and @removed.has(member)) })
     and (every owner: Member {
-      if @stand_ins.get(owner) is some(newcomer) {
-        @members.has(newcomer) and not @members.has(owner) and not @departed.has(owner)
+      if @replacements.get(owner) is some(newcomer) {
+        @members.has(newcomer) and not @members.has(owner) and not @removed.has(owner)
       }
     })
     and every a: Member {
       every b: Member {
-        if @stand_ins.has(a) and @stand_ins.get(a) == @stand_ins.get(b) { a == b }
+        if @replacements.has(a) and @replacements.get(a) == @replacements.get(b) { a == b }
       }
     }
 }
@@ -469,12 +470,12 @@ spec fn Rota.is_active(self, member: read Member) -> Bool {
 }
 
 // The most members that there have been at once.
-spec fn Rota.most_members(self) -> Int { @members.size + @ledger.vacated.size }
+spec fn Rota.most_members(self) -> Int { @members.size + @ledger.removed_credits.size }
 
-// Whether nobody has any credit, or has left any behind.
+// Whether nobody has any credit, even a removed member.
 spec fn Rota.is_fresh(self) -> Bool {
   (every account in @ledger.accounts { account.credit == 0 })
-    and every account in @ledger.vacated { account.credit == 0 }
+    and every credit in @ledger.removed_credits { credit == 0 }
 }
 
 // Whether everyone but `member` has the weight, suspension and credit that they had before.
@@ -487,30 +488,28 @@ spec fn Rota.keeps_others(self, before: Rota<Member>, member: read Member) -> Bo
 spec fn Rota.changes_only_terms(self, before: Rota<Member>, member: read Member) -> Bool {
   @keeps_others(before, member)
     and identical(@members, before.members)
-    and identical(@departed, before.departed)
-    and identical(@stand_ins, before.stand_ins)
-    and @left_behind() == before.left_behind()
+    and identical(@removed, before.removed)
+    and identical(@replacements, before.replacements)
+    and @ledger.removed_credits == before.ledger.removed_credits
 }
 
-// The credits of the departed members, in the same order.
-spec fn Rota.left_behind(self) -> [Int] { credits_of(@ledger.vacated) }
-
-spec fn Rota.is_stand_in(self, member: read Member) -> Bool {
-  any owner: Member { @stand_ins.get(owner) == member }
+spec fn Rota.is_replacing(self, member: read Member) -> Bool {
+  any owner: Member { @replacements.get(owner) == member }
 }
 
 // Whether a name belongs to a member, or to a removed one whose credit `member` doesn't hold.
 spec fn Rota.is_taken(self, name: read Member, member: read Member) -> Bool {
   @members.has(name)
-    or @departed.has(name)
-    or (@stand_ins.get(name) is some(newcomer) and newcomer != member)
+    or @removed.has(name)
+    or (@replacements.get(name) is some(newcomer) and newcomer != member)
 }
 
-// The credit that's a member's own, wherever it's kept. A stand-in has none yet.
+// The credit that's a member's own, wherever it's kept. A newcomer's isn't until its replacement
+// is final.
 spec fn Rota.own_credit(self, member: read Member) -> Int? {
-  if @is_stand_in(member) { return none }
-  if @account(@stand_ins.get(member) else member) is some(account) { return account.credit }
-  (try @ledger.vacated.get(try @departed.position(member))).credit
+  if @is_replacing(member) { return none }
+  if @account(@replacements.get(member) else member) is some(account) { return account.credit }
+  try @ledger.removed_credits.get(try @removed.position(member))
 }
 
 spec fn Rota.keeps_own_credits(self, before: Rota<Member>) -> Bool {

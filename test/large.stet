@@ -1,4 +1,4 @@
-// Saves and restores 100,000 members, half of them standing in for others, and 50,000 removed ones.
+// Saves and restores 100,000 members, half of them replacing others, and 50,000 removed ones.
 import turns { Rota }
 
 fn main() -> u8 {

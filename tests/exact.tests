@@ -12,7 +12,7 @@ data Member { id: Int, weight: Int, is_suspended: Bool = false, credit: Integer,
 
 data Model {
   members: List<Member> = [],
-  departed: List<Member> = [],
+  removed: List<Member> = [],
   whole_turn: Integer = Integer.from_int(1),
   last_total: Int = 0,
 
@@ -35,7 +35,7 @@ fn Model.total(self) -> Int { @members.sum(member => member.share()) }
 // Whether the credits have a common denominator that `total` divides, and that fits in an Int.
 fn Model.fits_exactly(self, total: Int) -> Bool {
   var factor = copy @whole_turn
-  for member in @members + @departed { factor = gcd(factor, member.credit) }
+  for member in @members + @removed { factor = gcd(factor, member.credit) }
 
   least = quotient(@whole_turn, factor)
   quotient(least.mul_int(total), gcd(least, Integer.from_int(total))).to_int() is not none
@@ -43,12 +43,12 @@ fn Model.fits_exactly(self, total: Int) -> Bool {
 
 fn Model.start_using(edit self, total: Int) {
   if @allowed_loss > 0 or not @fits_exactly(total) {
-    @allowed_loss += @members.size + @departed.size
+    @allowed_loss += @members.size + @removed.size
   }
 
   @whole_turn = @whole_turn.mul_int(total)
   for edit member in @members { member.credit = member.credit.mul_int(total) }
-  for edit member in @departed { member.credit = member.credit.mul_int(total) }
+  for edit member in @removed { member.credit = member.credit.mul_int(total) }
   @last_total = total
 }
 
@@ -114,17 +114,17 @@ fn Model.check_weight(self, id: Int, weight: Int) fails Problem {
 }
 
 fn Model.add(edit self, id: Int, weight: Int) {
-  own = @departed.find_where(member => (member.owner else member.id) == id)
-  before = if own is some(at) { @departed.remove(at) } else { @departed.pop() }
+  own = @removed.find_where(member => (member.owner else member.id) == id)
+  before = if own is some(at) { @removed.remove(at) } else { @removed.pop() }
   var added = Member { id, weight, credit: Integer.from_int(0), owner: none }
-  if before is some(left) {
-    added.credit = left.credit
-    added.owner = left.owner else left.id
+  if before is some(kept) {
+    added.credit = kept.credit
+    added.owner = kept.owner else kept.id
   }
 
-  if edit @members.first_where(member => member.owner == id) is some(stand_in) {
-    swap(edit stand_in.credit, edit added.credit)
-    swap(edit stand_in.owner, edit added.owner)
+  if edit @members.first_where(member => member.owner == id) is some(newcomer) {
+    swap(edit newcomer.credit, edit added.credit)
+    swap(edit newcomer.owner, edit added.owner)
   }
 
   @members.push(added)
@@ -133,7 +133,7 @@ fn Model.add(edit self, id: Int, weight: Int) {
 fn Model.rename(edit self, at: Int, name: Int) fails Problem {
   id = @members[at].id
   if @members.any(member => member.id != id and (member.id == name or member.owner == name))
-      or @departed.any(member => (member.owner else member.id) == name) {
+      or @removed.any(member => (member.owner else member.id) == name) {
     fail :duplicate_member
   }
 
@@ -153,7 +153,7 @@ fn Model.change(edit self, id: Int, change: Change) fails Problem {
   at = found else fail :unknown_member
   match change {
     :add(_) => {}
-    :remove => @departed.push(@members.remove(at))
+    :remove => @removed.push(@members.remove(at))
     :rename(name) => @rename(at, name)
     :set_weight(weight) => {
       @check_weight(id, weight)

@@ -23,7 +23,7 @@ const whole_turn = 2_329_089_562_800
 
 // `owner` is who may take the credit back until the next turn. It's none for brand-new credit.
 data Member { id: Int, weight: Int, is_suspended: Bool = false, credit: Int, owner: Int? }
-data Model { members: List<Member> = [], departed: List<Member> = [] }
+data Model { members: List<Member> = [], removed: List<Member> = [] }
 
 fn Member.is_active(self) -> Bool { @weight > 0 and not @is_suspended }
 
@@ -59,17 +59,17 @@ fn Model.next(edit self) -> Int? {
 }
 
 fn Model.add(edit self, id: Int, weight: Int) {
-  own = @departed.find_where(member => (member.owner else member.id) == id)
-  before = if own is some(at) { @departed.remove(at) } else { @departed.pop() }
+  own = @removed.find_where(member => (member.owner else member.id) == id)
+  before = if own is some(at) { @removed.remove(at) } else { @removed.pop() }
   var added = Member { id, weight, credit: 0, owner: none }
-  if before is some(left) {
-    added.credit = left.credit
-    added.owner = left.owner else left.id
+  if before is some(kept) {
+    added.credit = kept.credit
+    added.owner = kept.owner else kept.id
   }
 
-  if edit @members.first_where(member => member.owner == id) is some(stand_in) {
-    swap(edit stand_in.credit, edit added.credit)
-    swap(edit stand_in.owner, edit added.owner)
+  if edit @members.first_where(member => member.owner == id) is some(newcomer) {
+    swap(edit newcomer.credit, edit added.credit)
+    swap(edit newcomer.owner, edit added.owner)
   }
 
   @members.push(added)
@@ -78,7 +78,7 @@ fn Model.add(edit self, id: Int, weight: Int) {
 // Whether anyone but the member `id` has this name, or could still come back under it.
 fn Model.is_taken(self, name: Int, id: Int) -> Bool {
   @members.any(member => member.id != id and (member.id == name or member.owner == name))
-    or @departed.any(member => (member.owner else member.id) == name)
+    or @removed.any(member => (member.owner else member.id) == name)
 }
 
 fn apply(edit rota: Rota<Int>, edit model: Model, step: Step) {
@@ -89,7 +89,7 @@ fn apply(edit rota: Rota<Int>, edit model: Model, step: Step) {
     }
     :remove(id) => if model.position(id) is some(at) {
       rota.remove(id)
-      model.departed.push(model.members.remove(at))
+      model.removed.push(model.members.remove(at))
     }
     :rename(id, name) => if model.position(id) is some(at) and not model.is_taken(name, id) {
       rota.rename(id, name)
