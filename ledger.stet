@@ -1,8 +1,6 @@
 // Everyone's weight and credit, by position.
 //
-// A function with a `proved require` is never `pub`, and Rota never calls one, here or in the other
-// modules. A user's release would have to prove it again for its own members, which can fail. So a
-// function tests what only a valid rota gives it, and laws.stet proves that those tests pass.
+// No call on a rota reaches the panics here. validity.stet says why they're needed.
 
 import ./accounts {
   Account, Unit, Weight, active_sum, active_weights, as_ints, credit_sum, credits_of, deal,

@@ -6,10 +6,10 @@
 
 pub module
 
-// A panic here would take down the caller's server. laws.stet proves that no call reaches one.
+// A panic here would take down the caller's server. validity.stet says why no call reaches one.
 must only panic explicitly
 
-part laws, saving
+part definitions, laws, saving, validity
 
 import json { Json }
 import ./accounts { Account, as_ints, credits_of, have_same_terms }
@@ -17,6 +17,7 @@ import ./drift
 import ./fairness { is_close_to_share, is_fresh, turns_match_shares, within_one_turn }
 import ./ledger { Ledger }
 import ./schedule { is_fair_pick, many_turns, one_turn }
+import ./sets { filter_drops_one, remove_in_order }
 import ./snapshots { Present, Removed, Snapshot }
 
 // Why a call was refused. A call that's refused changes nothing.
@@ -65,8 +66,7 @@ pub type Rota<Member: Key + Copy + Owned> {
   replacements: Map<Member, Member>,
   ledger: Ledger,
 }
-  // Rota has no claim on its values, since a caller with any claim of its own would have to prove
-  // that again for its members, which can fail. It only proves a method's claims if it uses them.
+  // validity.stet says why this isn't a claim on Rota's values.
   claim every pub method {
     if (old self).is_valid() { @is_valid() }
   }
@@ -388,21 +388,6 @@ pub fn Rota.status(self, member: read Member) -> Status? {
   Status { weight: account.weight, is_suspended: account.is_suspended, credit }
 }
 
-fn Rota.position_of(self, member: read Member) -> Size fails Problem {
-  claim if succeeds { result < @ledger.accounts.size }
-
-  at = @members.position(member) else fail :unknown_member
-  in_range(at, @ledger.accounts.size)
-}
-
-// Returns a position that's in range in any valid rota. A caller's release has to prove the guards
-// in generic code without the claims that show that, so it's tested here.
-fn in_range(position: Int?, size: Size) -> Size {
-  claim result == position and result < size
-
-  if position is some(at) and 0 <= at < size { at } else { panic("every member has an account") }
-}
-
 // Whose credit a member holds. That's its own, unless it's a newcomer whose replacement isn't
 // final.
 fn Rota.owner_of(self, member: read Member) -> Member {
@@ -413,140 +398,4 @@ fn Rota.owner_of(self, member: read Member) -> Member {
   }
 
   member
-}
-
-fn remove_in_order<Member: Key + Copy + Owned>(edit set: Set<Member>, at: Size) {
-  require at < set.size
-  claim identical(set.keys(), (old set).keys().without(at))
-  claim every other: Member {
-    if (old set).position(other) is some(was) and was != at {
-      set.position(other) == if was < at { was } else { was - 1 }
-    } else {
-      not set.has(other)
-    }
-  } by {
-    // Ints and Texts don't need this, but a caller's proof for optionals or arrays does.
-    positions_close_up(old set, set, at, other)
-  }
-
-  // `retain` rebuilds the whole set, which the last member doesn't need.
-  member = copy set.key_at(at)
-  if at == set.size - 1 {
-    set.swap_remove(member)
-  } else {
-    set.retain(other => other != member)
-    proof filter_drops_one((old set).keys(), at, other => other != member)
-  }
-
-  prove identical(set.keys(), (old set).keys().without(at))
-}
-
-// The claims above are written in terms of these definitions, which are never compiled.
-
-// Whether the names and the credits agree. That's so of every rota, since `new` and `restore` make
-// valid ones, and each method keeps them so.
-spec fn Rota.is_valid(self) -> Bool {
-  @members.size == @ledger.accounts.size
-    and @removed.size == @ledger.removed_credits.size
-    and (every member: Member { not (@members.has(member) and @removed.has(member)) })
-    and (every owner: Member {
-      if @replacements.get(owner) is some(newcomer) {
-        @members.has(newcomer) and not @members.has(owner) and not @removed.has(owner)
-      }
-    })
-    and every a: Member {
-      every b: Member {
-        if @replacements.has(a) and @replacements.get(a) == @replacements.get(b) { a == b }
-      }
-    }
-}
-
-spec fn Rota.account(self, member: read Member) -> Account? {
-  @ledger.accounts.get(try @members.position(member))
-}
-
-spec fn Rota.is_active(self, member: read Member) -> Bool {
-  @account(member) is some(account) and account.weight > 0 and not account.is_suspended
-}
-
-// The most members that there have been at once.
-spec fn Rota.most_members(self) -> Int { @members.size + @ledger.removed_credits.size }
-
-// Whether nobody has any credit, even a removed member.
-spec fn Rota.is_fresh(self) -> Bool {
-  (every account in @ledger.accounts { account.credit == 0 })
-    and every credit in @ledger.removed_credits { credit == 0 }
-}
-
-// Whether everyone but `member` has the weight, suspension and credit that they had before.
-spec fn Rota.keeps_others(self, before: Rota<Member>, member: read Member) -> Bool {
-  @ledger.unit == before.ledger.unit
-    and every other: Member { other == member or @account(other) == before.account(other) }
-}
-
-// The same, and nobody has come or gone.
-spec fn Rota.changes_only_terms(self, before: Rota<Member>, member: read Member) -> Bool {
-  @keeps_others(before, member)
-    and identical(@members, before.members)
-    and identical(@removed, before.removed)
-    and identical(@replacements, before.replacements)
-    and @ledger.removed_credits == before.ledger.removed_credits
-}
-
-spec fn Rota.is_replacing(self, member: read Member) -> Bool {
-  any owner: Member { @replacements.get(owner) == member }
-}
-
-// Whether a name belongs to a member, or to a removed one whose credit `member` doesn't hold.
-spec fn Rota.is_taken(self, name: read Member, member: read Member) -> Bool {
-  @members.has(name)
-    or @removed.has(name)
-    or (@replacements.get(name) is some(newcomer) and newcomer != member)
-}
-
-// The credit that's a member's own, wherever it's kept. A newcomer's isn't until its replacement
-// is final.
-spec fn Rota.own_credit(self, member: read Member) -> Int? {
-  if @is_replacing(member) { return none }
-  if @account(@replacements.get(member) else member) is some(account) { return account.credit }
-  try @ledger.removed_credits.get(try @removed.position(member))
-}
-
-spec fn Rota.keeps_own_credits(self, before: Rota<Member>) -> Bool {
-  @ledger.unit == before.ledger.unit and every member: Member {
-    if before.own_credit(member) is some(credit) { @own_credit(member) == credit }
-  }
-}
-
-proof fn filter_drops_one<T: Exact>(items: [T], at: Int, keep: fn(T) -> Bool) {
-  require 0 <= at < items.size and every i, item in items { keep(item) == (i != at) }
-  claim identical(items.filter(keep), items.without(at))
-}
-
-proof fn positions_close_up<Member: Key + Copy + Owned>(
-  before: Set<Member>,
-  after: Set<Member>,
-  at: Int,
-  other: Member,
-) {
-  require 0 <= at < before.size and identical(after.keys(), before.keys().without(at))
-  claim if before.position(other) is some(was) and was != at {
-    after.position(other) == if was < at { was } else { was - 1 }
-  } else {
-    not after.has(other)
-  }
-
-  // Ints and Texts don't need these steps, but other kinds of member do.
-  if before.position(other) is some(was) and was != at {
-    spec now = if was < at { was } else { was - 1 }
-    prove identical(after.key_at(now), before.key_at(was))
-    prove after.position(after.key_at(now)) == now
-  }
-
-  // The same, the other way round.
-  if after.position(other) is some(now) {
-    spec was = if now < at { now } else { now + 1 }
-    prove identical(after.key_at(now), before.key_at(was))
-    prove before.position(before.key_at(was)) == was
-  }
 }

@@ -8,7 +8,7 @@ complain() {
   status=1
 }
 
-# A caller that has any claim has to prove these two again for its own members, which can fail.
+# validity.stet says why these two can stop a caller's release.
 found=$(awk '
   /^[a-z]/ { declaration = $0 }
   declaration ~ /type [A-Za-z]*</ && /^  claim / && !/^  claim every pub method/ {
