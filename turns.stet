@@ -135,20 +135,35 @@ pub fn Rota.add(edit self, take member: Member, weight: Int) fails Problem {
 
   // With this tested, a caller's proof can use the claims on weights without `is_valid`.
   if @members.size != @ledger.accounts.size { panic("every member has an account") }
-  taken_at = @removed.position(member) else Size.of(@removed.size - 1)
-  holder = @replacements.swap_remove(member)
-  if taken_at is some(at) {
-    owner = copy @removed.key_at(at)
-    if owner != member { @replacements[owner] = holder else member }
+
+  if @removed.position(member) is some(at) {
+    // It comes back, and takes the credit that was kept for it.
     remove_in_order(edit @removed, at)
+    @ledger.add(weight, taken: at)
+  } else if @replacements.swap_remove(member) is some(newcomer) {
+    // It comes back, and takes its credit back from a newcomer, which starts again as if it had
+    // just been added. So the new account gets what that newcomer is now due, and the two swap.
+    taken = @replace_last_removed(newcomer)
+    @ledger.add(weight, taken)
+    last = in_range(@members.size, @ledger.accounts.size)
+    @ledger.swap_credit(in_range(@members.position(newcomer), last), last)
+  } else {
+    // It's a newcomer.
+    taken = @replace_last_removed(member)
+    @ledger.add(weight, taken)
   }
 
   @members.put(member)
-  @ledger.add(weight, taken_at)
-  if holder is some(newcomer) {
-    last = in_range(@members.size - 1, @ledger.accounts.size)
-    @ledger.swap_credit(in_range(@members.position(newcomer), last), last)
-  }
+}
+
+// Has a newcomer replace the last removed member, and returns where that one's credit is among the
+// removed members'. It's none if there's nobody to replace.
+fn Rota.replace_last_removed(edit self, newcomer: read Member) -> Size? {
+  if @removed.is_empty() { return none }
+  last = @removed.size - 1
+  @replacements[@removed.key_at(last)] = newcomer
+  remove_in_order(edit @removed, last)
+  last
 }
 
 // Takes a member out. Nobody else's credit changes, and its own is kept until it comes back or a
