@@ -101,6 +101,11 @@ pub spec fn credits_of(accounts: [Account]) -> [Int] { accounts.map(account => a
 // The same credits, as numbers that a claim can add up and multiply without limit.
 pub spec fn as_ints(credits: [i128]) -> [Int] { credits.map(credit => credit) }
 
+// The members' credits, and then the removed members'.
+pub spec fn joined(accounts: [Account], removed_credits: [i128]) -> [Int] {
+  credits_of(accounts) + as_ints(removed_credits)
+}
+
 pub spec fn credit_sum(accounts: [Account]) -> Int { accounts.sum(account => account.credit) }
 
 pub spec fn active_sum(accounts: [Account]) -> Int {

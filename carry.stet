@@ -4,21 +4,56 @@
 // fractions would grow without limit as totals come and go, so once a common unit no longer fits in
 // an Int, credit is rounded instead.
 
-import ./accounts { Account, Unit, credit_sum, credits_of, have_same_terms }
+import ./accounts { Account, Unit, as_ints, credit_sum, credits_of, have_same_terms, joined }
 import ./divisors { cofactor_divides, gcd_keeps_divisor, lcm_is_least, remainder_keeps_divisor }
 import ./drift { each_is_small, is_bounded, max_accounts, rounding_keeps_bound, sums_are_limited }
 
+// Counts the members' credits and the removed members' in a unit that `total` divides, and returns
+// that unit.
+internal fn recount(
+  edit accounts: List<Account>,
+  edit removed_credits: [i128],
+  total: Int,
+  from: Unit,
+) -> Unit {
+  require total > 0
+  proved require is_bounded(joined(accounts, removed_credits), from)
+  proved require credit_sum(accounts) + as_ints(removed_credits).sum() == 0
+  proved require accounts.size + removed_credits.size <= max_accounts
+  spec before = joined(old accounts, old removed_credits)
+  claim result % total == 0 and have_same_terms(accounts, old accounts)
+  claim is_bounded(joined(accounts, removed_credits), result)
+  claim credit_sum(accounts) + as_ints(removed_credits).sum() == 0
+  claim is_carried(before, from, joined(accounts, removed_credits), result, total)
+
+  // They're converted in one list, since it's together that they add up to 0.
+  member_count = accounts.size
+  accounts.grow_by(removed_credits.size, Account { weight: 0 })
+  for at, credit in removed_credits { accounts[member_count + at].credit = credit }
+  prove credits_of(accounts) == before
+  to = unit_for(accounts, total, from)
+  convert(edit accounts, from, to)
+
+  spec converted = credits_of(accounts)
+  for at, edit credit in removed_credits { credit = accounts[member_count + at].credit }
+  accounts.truncate(member_count)
+  prove joined(accounts, removed_credits) == converted
+  to
+}
+
 // Returns a unit that `total` divides. If one that counts every credit exactly fits, it's one of
 // those, and otherwise it's the finest that fits, which is at least 2^62.
-pub fn unit_for(accounts: [Account], total: Int, unit: Unit) -> Unit {
+fn unit_for(accounts: [Account], total: Int, unit: Unit) -> Unit {
   require total > 0
   claim result % total == 0
-  claim is_exact(accounts, unit, result) or result >= 1 << 62
+  claim is_exact(credits_of(accounts), unit, result) or result >= 1 << 62
   claim every other: Unit {
-    if other % total == 0 and is_exact(accounts, unit, other) { is_exact(accounts, unit, result) }
+    if other % total == 0 and is_exact(credits_of(accounts), unit, other) {
+      is_exact(credits_of(accounts), unit, result)
+    }
   }
 
-  claim if unit * total <= Int.max_value() { is_exact(accounts, unit, result) }
+  claim if unit * total <= Int.max_value() { is_exact(credits_of(accounts), unit, result) }
 
   // The old unit may have factors from earlier totals, which no credit needs any more. Looking for
   // them takes longer, so it's left until they're in the way.
@@ -51,16 +86,16 @@ fn common_multiple(a: Unit, b: Unit) -> Unit? {
 
 // Returns the least common denominator of the credits.
 fn least_unit(accounts: [Account], unit: Unit) -> Unit {
-  claim is_exact(accounts, unit, result)
+  claim is_exact(credits_of(accounts), unit, result)
   claim every other: Unit {
-    if is_exact(accounts, unit, other) { other % result == 0 }
+    if is_exact(credits_of(accounts), unit, other) { other % result == 0 }
   }
 
   var factor: Unit = unit
   for at, account in accounts {
     invariant unit % factor == 0 and every done in accounts[..at] { done.credit % factor == 0 }
     invariant every other: Unit {
-      if is_exact(accounts, unit, other) { factor * other % unit == 0 }
+      if is_exact(credits_of(accounts), unit, other) { factor * other % unit == 0 }
     }
 
     if factor == 1 { break }
@@ -68,7 +103,7 @@ fn least_unit(accounts: [Account], unit: Unit) -> Unit {
     prove every done in accounts[..at] { done.credit % next == 0 }
 
     prove every other: Unit {
-      if is_exact(accounts, unit, other) { next * other % unit == 0 }
+      if is_exact(credits_of(accounts), unit, other) { next * other % unit == 0 }
     } by {
       remainder_keeps_divisor(account.credit, factor, other, unit)
       gcd_keeps_divisor(factor, Int(account.credit % factor), other, unit)
@@ -78,7 +113,7 @@ fn least_unit(accounts: [Account], unit: Unit) -> Unit {
   }
 
   prove every other: Unit {
-    if is_exact(accounts, unit, other) { other % (unit / factor) == 0 }
+    if is_exact(credits_of(accounts), unit, other) { other % (unit / factor) == 0 }
   } by {
     cofactor_divides(unit, factor, other)
   }
@@ -88,7 +123,7 @@ fn least_unit(accounts: [Account], unit: Unit) -> Unit {
 
 // Counts each credit in a new unit. Rounding never moves an account further from its share, and
 // leaves the credits adding up to 0.
-internal fn convert(edit accounts: [Account], from: Unit, to: Unit) {
+fn convert(edit accounts: [Account], from: Unit, to: Unit) {
   proved require credit_sum(accounts) == 0
   proved require is_bounded(credits_of(accounts), from) and accounts.size <= max_accounts
   claim have_same_terms(accounts, old accounts)
@@ -98,7 +133,7 @@ internal fn convert(edit accounts: [Account], from: Unit, to: Unit) {
   }
 
   // Nothing is lost if the new unit can count every credit.
-  claim if is_exact(old accounts, from, to) {
+  claim if is_exact(credits_of(old accounts), from, to) {
     every at, account in accounts { account.credit * from == (old accounts)[at].credit * to }
   }
 
@@ -117,7 +152,7 @@ internal fn convert(edit accounts: [Account], from: Unit, to: Unit) {
     invariant -at * (from - 1)
       <= surplus * from - credit_sum((old accounts)[..at]) * to
       <= at * (from - 1)
-    invariant if is_exact(old accounts, from, to) {
+    invariant if is_exact(credits_of(old accounts), from, to) {
       surplus * from == credit_sum((old accounts)[..at]) * to and every done in 0..at {
         accounts[done].credit * from == (old accounts)[done].credit * to
       }
@@ -127,7 +162,7 @@ internal fn convert(edit accounts: [Account], from: Unit, to: Unit) {
     prove credits_of(old accounts)[at] == account.credit
     account.credit = rescaled(account.credit, from, to)
     prove is_rounding_of(account.credit * from, (old accounts)[at].credit * to, from)
-    prove if is_exact(old accounts, from, to) {
+    prove if is_exact(credits_of(old accounts), from, to) {
       account.credit * from == (old accounts)[at].credit * to
     }
 
@@ -194,8 +229,26 @@ fn write_off(edit accounts: [Account], surplus: i128) {
   }
 }
 
+// Whether credits have gone from the unit `from` to the unit `to` with no more loss than README.md
+// allows, for active weights that add up to `total`.
+pub spec fn is_carried(before: [Int], from: Unit, after: [Int], to: Unit, total: Int) -> Bool {
+  if after.size != before.size { return false }
+  is_unchanged = every at, credit in after { credit * from == before[at] * to }
+
+  // Credit is carried exactly, as long as some multiple of the total that fits in an Int is a
+  // common denominator.
+  could_be_exact = from * total <= Int.max_value() or any unit: Unit {
+    total > 0 and unit % total == 0 and is_exact(before, from, unit)
+  }
+
+  // Otherwise each credit moves toward 0, by less than 1 / 2^62 of a turn for each account.
+  (is_unchanged or (not could_be_exact and to >= 1 << 62)) and every at, credit in after {
+    is_rounding_of(credit * from, before[at] * to, before.size * from)
+  }
+}
+
 // Whether `rounded` is between `exact` and 0, and is less than `limit` from `exact`.
-pub spec fn is_rounding_of(rounded: Int, exact: Int, limit: Int) -> Bool {
+spec fn is_rounding_of(rounded: Int, exact: Int, limit: Int) -> Bool {
   min(exact, 0) <= rounded <= max(exact, 0) and -limit < exact - rounded < limit
 }
 
@@ -207,6 +260,6 @@ proof fn losses_add_up(written_off: Int, truncated: Int, exact: Int, from: Int, 
 
 // Whether every credit, now counted in the unit `from`, is a whole number of parts in the unit
 // `to`.
-pub spec fn is_exact(accounts: [Account], from: Unit, to: Int) -> Bool {
-  every account in accounts { account.credit * to % from == 0 }
+spec fn is_exact(credits: [Int], from: Unit, to: Int) -> Bool {
+  every credit in credits { credit * to % from == 0 }
 }

@@ -31,7 +31,7 @@ fn take_turns(edit rota: Rota<Int>, count: Size) -> List<Int> {
     invariant if turn == 0 or (old rota).cycle_length() == 0 {
       picked.size == 0 and identical(rota, old rota)
     } else {
-      picked.size == turn and rota.ledger.state() == start.after(turn) and rota.ledger.is_prepared()
+      picked.size == turn and rota.ledger.state() == start.after(turn) and rota.ledger.is_prepared
     }
 
     invariant every earlier, member in picked {
@@ -264,7 +264,7 @@ fn turns_from_fresh_start(weights: [Count], count: Size) -> List<Int> {
     invariant rota.members.size == member and rota.ledger.removed_credits.size == 0
     invariant rota.ledger.total == weights[..member].sum()
       and rota.ledger.room() == Int.max_value() - rota.ledger.total
-    invariant rota.is_valid() and not rota.ledger.is_prepared()
+    invariant rota.is_valid() and not rota.ledger.is_prepared
     invariant every at in 0..member {
       rota.members.key_at(at) == at and rota.ledger.accounts[at] == Account { weight: weights[at] }
     }

@@ -4,9 +4,9 @@
 
 import ./accounts {
   Account, Unit, Weight, active_sum, active_weights, as_ints, credit_sum, credits_of, deal,
-  have_same_terms,
+  have_same_terms, joined,
 }
-import ./carry { is_rounding_of }
+import ./carry { is_carried }
 import ./cycles
 import ./drift {
   adding_keeps_bound, all_credits, is_bounded, max_accounts, removing_keeps_bound,
@@ -15,8 +15,8 @@ import ./drift {
 import ./fairness { cycle_comes_back }
 import ./limit { is_within_limit }
 import ./schedule {
-  State, have_room, many_turns, repeats_again, room_lasts, shares_of, state_of, state_with,
-  stays_steady, total_weight, with_own_weights,
+  State, have_room, many_turns, room_lasts, state_of, state_with, stays_steady,
+  steady_cycles_match_weights, with_own_weights,
 }
 
 pub type Ledger {
@@ -36,12 +36,13 @@ pub type Ledger {
   // How many parts of credit make one turn.
   pub readonly unit: Unit = 1,
 
-  // Whether the unit may not suit the weights. It's left until the next turn, so that a run of
-  // changes costs one conversion, and a change that's undone costs no precision.
-  is_changed: Bool = true,
+  // Whether the unit has been made to suit the weights. After a change that's left until the next
+  // turn, so that a run of changes costs one conversion, and one that's undone costs no precision.
+  pub readonly is_prepared: Bool = false,
 
-  // Active weights with which a cycle is known to leave every credit as it found it. They're kept
-  // through other weights until a turn is taken with those, so a change that's undone loses
+  // Active weights with which a cycle is known to leave every credit as it found it, which is what
+  // makes a skip immediate. They come from a fresh start, or from a skip that sees the credits
+  // repeat. They're kept until a turn is taken with others, so a change that's undone loses
   // nothing.
   steady_weights: List<Weight>? = none,
 }
@@ -49,11 +50,11 @@ pub type Ledger {
   claim @total == active_sum(@accounts)
   claim @full_total == @accounts.sum(account => account.weight)
   claim credit_sum(@accounts) + as_ints(@removed_credits).sum() == 0
-  claim is_bounded(credits_of(@accounts) + as_ints(@removed_credits), @unit)
-  claim @is_changed or (@total > 0 and @unit % @total == 0)
+  claim is_bounded(joined(@accounts, @removed_credits), @unit)
+  claim if @is_prepared { @total > 0 and @unit % @total == 0 }
   claim if @steady_weights is some(weights) {
     state_with(weights, credits_of(@accounts), @unit).is_steady()
-      and (@is_changed or weights == active_weights(@accounts))
+      and if @is_prepared { weights == active_weights(@accounts) }
   }
 
 pub fn Ledger.new() -> Ledger { Ledger {} }
@@ -64,13 +65,13 @@ pub fn Ledger.restored(
   take removed_credits: List<i128>,
   unit: Unit,
 ) -> Ledger? {
-  spec credits = credits_of(old accounts) + as_ints(old removed_credits)
+  spec credits = joined(old accounts, old removed_credits)
   claim (result is not none) == (credits.size <= max_accounts and is_bounded(credits, unit))
   claim if result is some(ledger) {
     ledger.accounts == old accounts
       and ledger.removed_credits == old removed_credits
       and ledger.unit == unit
-      and ledger.is_prepared() == (ledger.total > 0 and unit % ledger.total == 0)
+      and ledger.is_prepared == (ledger.total > 0 and unit % ledger.total == 0)
   }
 
   if accounts.size + removed_credits.size > max_accounts { return none }
@@ -87,15 +88,11 @@ pub fn Ledger.restored(
     total += account.active_weight()
   }
 
-  // A unit that suits the weights is kept, as the ledger that was saved would have kept it.
-  is_changed = total == 0 or unit % total != 0
-  var steady_weights: List<Weight>? = none
-  if not is_changed and have_no_credit(accounts) {
-    steady_weights = active_weights(accounts)
-    proof no_credit_is_steady(accounts, total, unit)
-  }
+  var ledger = Ledger { accounts, removed_credits, total, full_total, unit }
 
-  Ledger { accounts, removed_credits, total, full_total, unit, is_changed, steady_weights }
+  // A unit that suits the weights is kept, as the ledger that was saved would have kept it.
+  if total > 0 and unit % total == 0 { ledger.mark_prepared() }
+  ledger
 }
 
 // The unit to save the credits in. If the next turn would drop the present one, a restored ledger
@@ -107,7 +104,7 @@ pub fn Ledger.unit_to_save(self) -> Unit {
     if result != @unit { drift.no_credit_is_bounded(credits, result) }
   }
 
-  if @is_changed and @has_no_credit() { 1 } else { @unit }
+  if not @is_prepared and @has_no_credit() { 1 } else { @unit }
 }
 
 // How much more weight would fit.
@@ -143,7 +140,7 @@ pub fn Ledger.add(edit self, weight: Weight, taken: Size?) {
   @accounts.push(Account { weight, credit })
   @total += weight
   @full_total += weight
-  @is_changed = true
+  @is_prepared = false
   @steady_weights = none
   proof adding_keeps_bound(
     credits_of(old @accounts),
@@ -167,7 +164,7 @@ pub fn Ledger.change(edit self, at: Size, weight: Weight, is_suspended: Bool) {
   @accounts[at] = after
   @total += after.active_weight() - before.active_weight()
   @full_total += after.weight - before.weight
-  if after.active_weight() != before.active_weight() { @is_changed = true }
+  if after.active_weight() != before.active_weight() { @is_prepared = false }
 }
 
 // Gives each of two accounts the other's credit.
@@ -183,7 +180,7 @@ pub fn Ledger.swap_credit(edit self, first: Size, second: Size) {
   credit = @accounts[first].credit
   @accounts[first].credit = @accounts[second].credit
   @accounts[second].credit = credit
-  @is_changed = true
+  @is_prepared = false
   @steady_weights = none
   proof swapping_keeps_bound((old self).credits(), first, second, @credits(), @unit)
 }
@@ -199,7 +196,7 @@ pub fn Ledger.remove(edit self, at: Size) {
   @total -= account.active_weight()
   @full_total -= account.weight
   @removed_credits.push(account.credit)
-  @is_changed = true
+  @is_prepared = false
   @steady_weights = none
   proof removing_keeps_bound(
     credits_of(old @accounts),
@@ -215,66 +212,49 @@ pub fn Ledger.remove(edit self, at: Size) {
 pub fn Ledger.prepared(take self) -> Ledger {
   claim result.total == old @total and result.removed_credits.size == old @removed_credits.size
   claim have_same_terms(result.accounts, old @accounts)
-  claim result.total == 0 or (not result.is_changed and result.state().is_ready())
-  claim if (old self).is_prepared() { result == old self }
+  claim result.total == 0 or (result.is_prepared and result.state().is_ready())
+  claim if old @is_prepared { result == old self }
+  claim is_carried((old self).credits(), old @unit, result.credits(), result.unit, old @total)
 
-  // Credit is carried exactly, as long as some multiple of the total that fits in an Int is a
-  // common denominator.
-  spec before = (old self).credits()
-  spec is_unchanged = every at, credit in result.credits() {
-    credit * old @unit == before[at] * result.unit
-  }
-
-  claim every unit: Unit {
-    if old @total > 0 and unit % old @total == 0 and (old self).is_exact_in(unit) { is_unchanged }
-  }
-
-  claim if old @unit * old @total <= Int.max_value() { is_unchanged }
-
-  // Otherwise each credit moves toward 0, by less than 1 / 2^62 of a turn for each account.
-  claim is_unchanged or result.unit >= 1 << 62
-  claim every at, credit in result.credits() {
-    is_rounding_of(credit * old @unit, before[at] * result.unit, before.size * old @unit)
-  }
-
-  if not @is_changed or @total == 0 { return self }
+  if @is_prepared or @total == 0 { return self }
 
   if @has_no_credit() {
+    // There's nothing to carry, so the smallest unit will do.
     @unit = @total
-    @is_changed = false
-    @steady_weights = active_weights(@accounts)
-    proof no_credit_is_steady(@accounts, @total, @unit)
+    @steady_weights = none
     proof drift.no_credit_is_bounded(@credits(), @unit)
-    return self
+  } else if @unit % @total != 0 {
+    @unit = carry.recount(edit @accounts, edit @removed_credits, @total, @unit)
+    @steady_weights = none
   }
+
+  @mark_prepared()
+  proof with_own_weights(@accounts, @unit)
+  self
+}
+
+// Records that the unit suits the present weights, which the coming turns will be taken with.
+fn Ledger.mark_prepared(edit self) {
+  proved require @total > 0 and @unit % @total == 0
+  claim @is_prepared and @holds_same_as(old self)
 
   if @steady_weights is some(weights) and weights != active_weights(@accounts) {
     @steady_weights = none
   }
 
-  proof with_own_weights(@accounts, @unit)
-  if @unit % @total != 0 {
-    prove @steady_weights is none
+  @is_prepared = true
+  @notice_fresh_start()
+}
 
-    // They're converted together, since it's together that their credits add up to 0.
-    member_count = @accounts.size
-    @accounts.grow_by(@removed_credits.size, Account { weight: 0 })
-    for at, credit in @removed_credits { @accounts[member_count + at].credit = credit }
-    prove credits_of(@accounts) == before
-    unit = carry.unit_for(@accounts, @total, @unit)
-    carry.convert(edit @accounts, @unit, unit)
-    spec converted = credits_of(@accounts)
-    for at, edit credit in @removed_credits { credit = @accounts[member_count + at].credit }
-    @accounts.truncate(member_count)
-    prove @credits() == converted
-    prove have_same_terms(@accounts, old @accounts)
-    prove active_sum(@accounts) == @total
-    @unit = unit
+// If no member has any credit, that's as good as a fresh start, so the weights are steady.
+fn Ledger.notice_fresh_start(edit self) {
+  proved require @is_prepared
+  claim @is_prepared and @holds_same_as(old self)
+
+  if @steady_weights is none and have_no_credit(@accounts) {
+    @steady_weights = active_weights(@accounts)
+    proof no_credit_is_steady(@accounts, @total, @unit)
   }
-
-  @is_changed = false
-  prove total_weight(shares_of(@accounts)) == @total
-  self
 }
 
 // Whether nobody has any credit, even a removed member.
@@ -294,7 +274,7 @@ pub fn Ledger.next(edit self) -> Size? {
       and at == start.whose_turn()
       and @state() == start.step()
       and @removed_credits == (old self).prepared().removed_credits
-      and not @is_changed
+      and @is_prepared
   } else {
     self == old self
   }
@@ -302,7 +282,7 @@ pub fn Ledger.next(edit self) -> Size? {
   claim (result is none) == @accounts.all(account => account.active_weight() == 0)
 
   if @total == 0 { return none }
-  if @is_changed { self = @prepared() }
+  if not @is_prepared { self = @prepared() }
   prove if @steady_weights is not none { @state().step().is_steady() } by {
     with_own_weights(@accounts, @unit)
     stays_steady(@state())
@@ -322,11 +302,11 @@ pub fn Ledger.preview(self, count: Size) -> List<Size> {
   claim every turn, at in result { at == @prepared().state().after(turn).whose_turn() }
 
   if @total == 0 { return [] }
-  if @is_changed { @prepared().deal_on_copy(count) } else { @deal_on_copy(count) }
+  if @is_prepared { @deal_on_copy(count) } else { @prepared().deal_on_copy(count) }
 }
 
 fn Ledger.deal_on_copy(self, count: Size) -> List<Size> {
-  proved require not @is_changed
+  proved require @is_prepared
   claim result.size == count
   claim every at in result { at < @accounts.size }
   claim every turn, at in result { at == @state().after(turn).whose_turn() }
@@ -353,27 +333,39 @@ pub fn Ledger.skip_cycles(edit self, count: Int) -> List<Int> {
   } else {
     @state() == start.after(turns)
       and @removed_credits == (old self).prepared().removed_credits
-      and not @is_changed
+      and @is_prepared
   }
 
   claim result.size == @accounts.size
   claim every at, had in result { had == start.coming(turns).count_of(at) }
 
   if count == 0 or @total == 0 { return List.filled(@accounts.size, 0) }
-  if @is_changed { self = @prepared() }
+  if not @is_prepared { self = @prepared() }
+
+  // Turns may have cleared everyone's credit since the ledger was prepared.
+  @notice_fresh_start()
+  if @steady_weights is none { return @play_cycles(count) }
+
+  // Each cycle gives everyone their weight, and changes no credit.
+  proof with_own_weights(@accounts, @unit)
+  proof steady_cycles_match_weights(start, count)
+  @accounts.map(account => count * account.active_weight())
+}
+
+// The same, for weights that aren't known to be steady. It finds out if they've become so.
+fn Ledger.play_cycles(edit self, count: Int) -> List<Int> {
+  proved require @is_prepared and count >= 0 and count * @total <= Int.max_value()
+  spec start = (old self).state()
+  spec turns = count * old @total
+  claim @total == old @total and have_same_terms(@accounts, old @accounts)
+  claim @state() == start.after(turns) and @removed_credits == old @removed_credits and @is_prepared
+  claim result.size == @accounts.size
+  claim every at, had in result { had == start.coming(turns).count_of(at) }
+
   before = copy @accounts
-
-  // If nobody has credit, that's as good as a fresh start.
-  was_steady = @steady_weights is not none or have_no_credit(@accounts)
-  prove if was_steady { start.is_steady() and start.after(turns) == start } by {
-    with_own_weights(@accounts, @unit)
-    if @steady_weights is none { no_credit_is_steady(@accounts, @total, @unit) }
-    repeats_again(start, @total, count)
-  }
-
   proof bound_lasts(self, turns)
-  is_steady = was_steady or cycles.skip(edit @accounts, @total, @unit, count)
-  if is_steady and @steady_weights is none { @steady_weights = active_weights(@accounts) }
+  has_repeated = cycles.skip(edit @accounts, @total, @unit, count)
+  @steady_weights = if has_repeated { active_weights(@accounts) } else { none }
   proof with_own_weights(@accounts, @unit)
   prove all_credits(@state(), as_ints(@removed_credits)) == @credits()
   proof many_turns(start, turns)
@@ -393,24 +385,24 @@ pub fn Ledger.skip_cycles(edit self, count: Int) -> List<Int> {
   List.filled_by(before.size, at => cycles.turns_had(before[at], @accounts[at], @unit, count))
 }
 
-// The members' credits, and then the removed members'.
-pub spec fn Ledger.credits(self) -> [Int] { credits_of(@accounts) + as_ints(@removed_credits) }
-
-// Whether every credit is a whole number of parts in another unit.
-spec fn Ledger.is_exact_in(self, unit: Int) -> Bool {
-  every credit in @credits() { credit * unit % @unit == 0 }
-}
+pub spec fn Ledger.credits(self) -> [Int] { joined(@accounts, @removed_credits) }
 
 pub spec fn Ledger.state(self) -> State { state_of(@accounts, @total, @unit) }
 
-pub spec fn Ledger.is_prepared(self) -> Bool { not @is_changed }
+// Whether two ledgers have the same weights, suspensions and credits, in the same unit.
+spec fn Ledger.holds_same_as(self, other: Ledger) -> Bool {
+  @accounts == other.accounts
+    and @removed_credits == other.removed_credits
+    and @total == other.total
+    and @unit == other.unit
+}
 
 // Whether `restored` is what saving and restoring this ledger gives.
 pub spec fn Ledger.is_restored_as(self, restored: Ledger) -> Bool {
   restored.accounts == @accounts
     and restored.removed_credits == @removed_credits
     and restored.unit == @unit_to_save()
-    and restored.is_prepared() == (restored.total > 0 and restored.unit % restored.total == 0)
+    and restored.is_prepared == (restored.total > 0 and restored.unit % restored.total == 0)
 }
 
 // The next turn starts from the same credits in the same unit, even if it has to round them.
@@ -432,7 +424,7 @@ proof fn no_credit_is_steady(accounts: [Account], total: Int, unit: Int) {
 }
 
 proof fn bound_lasts(ledger: Ledger, turns: Int) {
-  require ledger.is_prepared() and turns >= 0
+  require ledger.is_prepared and turns >= 0
 
   spec removed = as_ints(ledger.removed_credits)
   claim is_bounded(all_credits(ledger.state().after(turns), removed), ledger.unit)

@@ -54,7 +54,7 @@ fn rota_from<Member: Key + Copy + Owned>(snapshot: Snapshot<Member>) -> Rota<Mem
     result.is_valid()
       and result.is_shown_by(snapshot)
       and result.ledger.unit == snapshot.denominator
-      and result.ledger.is_prepared()
+      and result.ledger.is_prepared
         == (result.ledger.total > 0 and result.ledger.unit % result.ledger.total == 0)
   }
 
@@ -140,7 +140,7 @@ fn ledger_from<Member>(snapshot: Snapshot<Member>) -> Ledger fails RestoreProble
 
   if snapshot.denominator <= 0 { fail :impossible_credit }
   removed_credits = snapshot.removed.map(entry => entry.credit)
-  prove credits_of(accounts) + as_ints(removed_credits) == snapshot.credits()
+  prove joined(accounts, removed_credits) == snapshot.credits()
   Ledger.restored(accounts, removed_credits, snapshot.denominator) else fail :impossible_credit
 }
 

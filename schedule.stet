@@ -233,3 +233,16 @@ pub proof fn stays_steady(state: State) {
   // A turn and then a cycle is the same as a cycle and then a turn.
   turns_add_up(state, 1, total)
 }
+
+// And any number of cycles give everyone their weight that many times.
+pub proof fn steady_cycles_match_weights(state: State, count: Int) {
+  require state.is_steady() and count >= 0
+
+  spec turns = count * total_weight(state.shares)
+  claim state.after(turns) == state
+  claim every at, share in state.shares { state.coming(turns).count_of(at) == count * share.weight }
+
+  repeats_again(state, total_weight(state.shares), count)
+  many_turns(state, turns)
+  prove turns * state.rate == count * state.unit
+}

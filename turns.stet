@@ -12,7 +12,7 @@ must only panic explicitly
 part definitions, laws, saving, validity
 
 import json { Json }
-import ./accounts { Account, as_ints, credits_of, have_same_terms }
+import ./accounts { Account, have_same_terms, joined }
 import ./drift
 import ./fairness { is_close_to_share, is_fresh, turns_match_shares, within_one_turn }
 import ./ledger { Ledger }
