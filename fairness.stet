@@ -144,7 +144,7 @@ proof fn stays_on_track(start: State, turns: Int, horizon: Int) {
   }
 }
 
-pub proof fn within_one_turn(start: State, turns: Int) {
+proof fn within_one_turn(start: State, turns: Int) {
   require is_fresh(start) and turns >= 0
   claim every share in start.after(turns).shares { -start.unit < share.credit < start.unit }
 

@@ -115,21 +115,32 @@ fn rename_keeps_turns(rota: Rota<Int>, member: Int, name: Int, count: Size) -> B
     and renamed.ledger.accounts == steady.ledger.accounts
 }
 
-type Change =
-  | add(Int, Int)
-  | remove(Int)
-  | rename(Int, Int)
-  | set_weight(Int, Int)
-  | suspend(Int)
-  | resume(Int)
+type Change<Member> =
+  | add(Member, Int)
+  | remove(Member)
+  | rename(Member, Member)
+  | set_weight(Member, Int)
+  | suspend(Member)
+  | resume(Member)
+
+fn make_change<Member: Key + Copy + Owned>(edit rota: Rota<Member>, change: Change<Member>) {
+  match change {
+    :add(member, weight) => rota.add(member, weight)
+    :remove(member) => rota.remove(member)
+    :rename(member, name) => rota.rename(member, name)
+    :set_weight(member, weight) => rota.set_weight(member, weight)
+    :suspend(member) => rota.suspend(member)
+    :resume(member) => rota.resume(member)
+  }
+}
 
 // What a member is called once a change has been made.
-fn name_after(change: Change, member: Int) -> Int {
+fn name_after(change: Change<Int>, member: Int) -> Int {
   if change is :rename(renamed, name) and renamed == member { name } else { member }
 }
 
 // Makes a change, unless it's refused, and returns whether it was made.
-fn try_change(edit rota: Rota<Int>, change: Change) -> Bool {
+fn try_change(edit rota: Rota<Int>, change: Change<Int>) -> Bool {
   proved require rota.is_valid()
   claim rota.is_valid()
   claim if (old rota).is_fresh() { rota.is_fresh() }
@@ -140,19 +151,7 @@ fn try_change(edit rota: Rota<Int>, change: Change) -> Bool {
     }
   }
 
-  {
-    match change {
-      :add(member, weight) => rota.add(member, weight)
-      :remove(member) => rota.remove(member)
-      :rename(member, name) => rota.rename(member, name)
-      :set_weight(member, weight) => rota.set_weight(member, weight)
-      :suspend(member) => rota.suspend(member)
-      :resume(member) => rota.resume(member)
-    }
-  } catch _ {
-    return false
-  }
-
+  make_change(edit rota, change) catch _ { return false }
   true
 }
 
@@ -160,7 +159,7 @@ fn try_change(edit rota: Rota<Int>, change: Change) -> Bool {
 // name that `member` has by then.
 fn changes_after_a_turn(
   take rota: Rota<Int>,
-  changes: [Change],
+  changes: [Change<Int>],
   member: Int,
 ) -> (Rota<Int>, Rota<Int>, Int) {
   proved require rota.is_valid() and rota.cycle_length() > 0
@@ -186,8 +185,34 @@ fn changes_after_a_turn(
   (rota, changed, name)
 }
 
+// Any weights that fit can be added to a new rota, which then has just those, and a fresh start. So
+// the shares that are promised below are the ones that were asked for.
+fn new_rota_with(weights: [Count]) -> Rota<Int> {
+  proved require weights.sum() <= Int.max_value()
+  claim succeeds and result.is_valid() and result.is_fresh()
+  claim succeeds and result.cycle_length() == weights.sum()
+  claim succeeds
+    and every member, weight in weights { result.account(member) == Account { weight } }
+
+  var rota = Rota<Int>.new()
+  for member, weight in weights {
+    invariant rota.is_valid()
+      and rota.members.size == member
+      and rota.ledger.removed_credits.size == 0
+    invariant rota.ledger.total == weights[..member].sum()
+      and rota.ledger.room() == Int.max_value() - rota.ledger.total
+    invariant every at in 0..member {
+      rota.members.key_at(at) == at and rota.ledger.accounts[at] == Account { weight: weights[at] }
+    }
+
+    rota.add(member, weight)
+  }
+
+  rota
+}
+
 // Makes a new rota, and tries these changes on it.
-fn rota_after(changes: [Change]) -> Rota<Int> {
+fn new_rota_after(changes: [Change<Int>]) -> Rota<Int> {
   claim result.is_valid() and result.is_fresh()
 
   var rota = Rota<Int>.new()
@@ -196,7 +221,7 @@ fn rota_after(changes: [Change]) -> Rota<Int> {
 }
 
 // Returns a rota as any changes left it before its first turn, and who then gets the first turns.
-fn turns_after_changes(changes: [Change], count: Size) -> (Rota<Int>, List<Int>) {
+fn turns_after_changes(changes: [Change<Int>], count: Size) -> (Rota<Int>, List<Int>) {
   spec total = result.0.cycle_length()
   claim result.1.size == if total > 0 { count } else { 0 }
 
@@ -211,7 +236,7 @@ fn turns_after_changes(changes: [Change], count: Size) -> (Rota<Int>, List<Int>)
     }
   }
 
-  rota = rota_after(changes)
+  rota = new_rota_after(changes)
   var running = copy rota
   (rota, take_first_turns(edit running, count))
 }
@@ -240,42 +265,6 @@ fn take_first_turns(edit rota: Rota<Int>, count: Size) -> List<Int> {
     turns_match_shares(start, count)
   }
 
-  take_turns(edit rota, count)
-}
-
-// Registers members 0, 1 and so on with these weights, and returns who gets the first turns.
-fn turns_from_fresh_start(weights: [Count], count: Size) -> List<Int> {
-  proved require 0 < weights.sum() <= Int.max_value()
-  spec total = weights.sum()
-  claim succeeds and result.size == count
-
-  // Everyone is less than one turn from their exact share, which is count * weight / total.
-  claim succeeds and every member, weight in weights {
-    -total < result.count_of(member) * total - count * weight < total
-  }
-
-  // A full cycle matches the weights exactly, and so does any number of them.
-  claim if succeeds and count % total == 0 {
-    every member, weight in weights { result.count_of(member) == count / total * weight }
-  }
-
-  var rota = Rota<Int>.new()
-  for member, weight in weights {
-    invariant rota.members.size == member and rota.ledger.removed_credits.size == 0
-    invariant rota.ledger.total == weights[..member].sum()
-      and rota.ledger.room() == Int.max_value() - rota.ledger.total
-    invariant rota.is_valid() and not rota.ledger.is_prepared
-    invariant every at in 0..member {
-      rota.members.key_at(at) == at and rota.ledger.accounts[at] == Account { weight: weights[at] }
-    }
-
-    rota.add(member, weight)
-  }
-
-  spec start = rota.ledger.prepared().state()
-  prove is_fresh(start) and start.unit == total and start.rate == 1
-  proof within_one_turn(start, count)
-  proof many_turns(start, count)
   take_turns(edit rota, count)
 }
 
@@ -342,48 +331,34 @@ fn restart_keeps_turns(rota: Rota<Int>, count: Size) -> Bool {
     and restored.ledger.accounts == steady.ledger.accounts
 }
 
-type Call =
+type Call<Member> =
   | new
-  | add
-  | remove
-  | rename
-  | set_weight
-  | suspend
-  | resume
+  | change(Change<Member>)
   | next
-  | preview
-  | skip_cycles
+  | preview(Size)
+  | skip_cycles(Count)
   | cycle_length
   | member_list
-  | status
+  | status(Member)
   | save
   | restore(List<u8>)
 
-// No call panics, whatever its arguments are. test/sources.sh checks that each call is here.
-fn make_call<Member: Key + Copy + Owned + Json>(
-  edit rota: Rota<Member>,
-  call: Call,
-  members: [Member; 2],
-  number: Int,
-) {
+// No call panics, whatever its arguments are. test/sources.sh checks that each call is made here
+// or in `make_change`.
+fn make_call<Member: Key + Copy + Owned + Json>(edit rota: Rota<Member>, call: Call<Member>) {
   proved require rota.is_valid()
   claim never panics
   claim rota.is_valid()
 
   match call {
     :new => rota = Rota<Member>.new()
-    :add => rota.add(members[0], number)
-    :remove => rota.remove(members[0])
-    :rename => rota.rename(members[0], members[1])
-    :set_weight => rota.set_weight(members[0], number)
-    :suspend => rota.suspend(members[0])
-    :resume => rota.resume(members[0])
+    :change(change) => make_change(edit rota, change)
     :next => _ = rota.next()
-    :preview => if Size.of(number) is some(count) { _ = rota.preview(count) }
-    :skip_cycles => if number >= 0 { _ = rota.skip_cycles(number) }
+    :preview(count) => _ = rota.preview(count)
+    :skip_cycles(count) => _ = rota.skip_cycles(count)
     :cycle_length => _ = rota.cycle_length()
     :member_list => _ = rota.member_list()
-    :status => _ = rota.status(members[0])
+    :status(member) => _ = rota.status(member)
     :save => _ = rota.save()
     :restore(text) => rota = Rota<Member>.restore(text)
   }
@@ -393,14 +368,12 @@ fn make_call<Member: Key + Copy + Owned + Json>(
 fn no_call_panics(
   edit numbered: Rota<Int>,
   edit named: Rota<Text>,
-  call: Call,
-  ids: [Int; 2],
-  names: [Text; 2],
-  number: Int,
+  by_number: Call<Int>,
+  by_name: Call<Text>,
 ) {
   proved require numbered.is_valid() and named.is_valid()
   claim never panics
 
-  make_call(edit numbered, call, ids, number)
-  make_call(edit named, call, names, number)
+  make_call(edit numbered, by_number)
+  make_call(edit named, by_name)
 }

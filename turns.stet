@@ -14,9 +14,9 @@ part definitions, laws, saving, validity
 import json { Json }
 import ./accounts { Account, have_same_terms, joined }
 import ./drift
-import ./fairness { is_close_to_share, is_fresh, turns_match_shares, within_one_turn }
+import ./fairness { is_close_to_share, is_fresh, turns_match_shares }
 import ./ledger { Ledger }
-import ./schedule { is_fair_pick, many_turns, one_turn }
+import ./schedule { is_fair_pick, one_turn }
 import ./sets { filter_drops_one, remove_in_order }
 import ./snapshots { Present, Removed, Snapshot }
 

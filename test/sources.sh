@@ -23,7 +23,7 @@ test -z "$found" || complain "$found"
 # A release only checks the calls that a program makes, and so does the proof that none panics.
 for call in $(sed -n 's/^pub fn Rota\.\([a-z_0-9]*\).*/\1/p' *.stet); do
   grep -qF ".$call(" slow/callers/every_call.stet.in || complain "every_call doesn't call $call"
-  sed -n '/^fn make_call/,/^}/p' laws.stet | grep -qF ".$call(" \
+  sed -n '/^fn make_call/,/^}/p; /^fn make_change/,/^}/p' laws.stet | grep -qF ".$call(" \
     || complain "make_call doesn't call $call"
 done
 
