@@ -38,6 +38,8 @@ internal fn recount(
   for at, edit credit in removed_credits { credit = accounts[member_count + at].credit }
   accounts.truncate(member_count)
   prove joined(accounts, removed_credits) == converted
+  prove converted.sum() == 0
+  proof joined_adds_up(accounts, removed_credits)
   to
 }
 
@@ -250,6 +252,11 @@ pub spec fn is_carried(before: [Int], from: Unit, after: [Int], to: Unit, total:
 // Whether `rounded` is between `exact` and 0, and is less than `limit` from `exact`.
 spec fn is_rounding_of(rounded: Int, exact: Int, limit: Int) -> Bool {
   min(exact, 0) <= rounded <= max(exact, 0) and -limit < exact - rounded < limit
+}
+
+proof fn joined_adds_up(accounts: [Account], removed_credits: [i128]) {
+  claim joined(accounts, removed_credits).sum()
+    == credit_sum(accounts) + as_ints(removed_credits).sum()
 }
 
 proof fn losses_add_up(written_off: Int, truncated: Int, exact: Int, from: Int, count: Int) {
