@@ -14,10 +14,10 @@ fn main() {
   var backends = Rota<Text>.new()
   backends.add("a", 5)
   backends.add("b", 2)
-  Console.print(backends.preview(7).join(" "))  // a b a a b a a
-  Console.print(backends.next() else "nobody")  // a
+  Console.print(backends.preview(7).join(" "))  // Prints: a b a a b a a
+  Console.print(backends.next() else "nobody")  // Prints: a
   backends.suspend("a")
-  Console.print(backends.next() else "nobody")  // b
+  Console.print(backends.next() else "nobody")  // Prints: b
 }
 ```
 
@@ -108,9 +108,9 @@ fn main() {
   reload(edit backends, [("a", 1), ("b", 1)])
   backends.suspend("b")
   reload(edit backends, [("b", 3), ("a", 1)])
-  Console.print(backends.preview(4).join(" "))  // a a a a
+  Console.print(backends.preview(4).join(" "))  // Prints: a a a a
   backends.resume("b")
-  Console.print(backends.preview(4).join(" "))  // b a b b
+  Console.print(backends.preview(4).join(" "))  // Prints: b a b b
 }
 ```
 

@@ -31,7 +31,7 @@ fn main() {
   reload(edit backends, [("a", 1), ("b", 1)])
   backends.suspend("b")
   reload(edit backends, [("b", 3), ("a", 1)])
-  Console.print(backends.preview(4).join(" "))  // a a a a
+  Console.print(backends.preview(4).join(" "))  // Prints: a a a a
   backends.resume("b")
-  Console.print(backends.preview(4).join(" "))  // b a b b
+  Console.print(backends.preview(4).join(" "))  // Prints: b a b b
 }

@@ -10,3 +10,5 @@ fn main() {
   rota.add([Backend { host: "c", port: 90 }, Backend { host: "d", port: 91 }], 2)
   Console.print("{rota.preview(7).map(pair => pair[0].port)}")
 }
+
+// Prints: [80, 90, 80, 80, 90, 80, 80]

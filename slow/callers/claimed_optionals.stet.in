@@ -10,3 +10,5 @@ fn main() {
   rota.add(none, 2)
   Console.print("{rota.cycle_length()}")
 }
+
+// Prints: 7

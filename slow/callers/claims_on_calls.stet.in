@@ -54,3 +54,8 @@ fn main() {
   try_with<[Backend; 2]>([backend, other], [other, backend])
   try_with<[Text; 2]>(["a", "b"], ["c", "d"])
 }
+
+// Prints: true 5
+// Prints: true 5
+// Prints: true 5
+// Prints: true 5

@@ -110,3 +110,5 @@ fn main() {
   try_unsaved<(Int, ())>("tuples with an empty part", [(1, ()), (2, ())])
   Console.print("done")
 }
+
+// Prints: done

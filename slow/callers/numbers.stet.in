@@ -27,4 +27,17 @@ fn main() {
   Console.print("cycle {rota.cycle_length()}")
   Console.print("skipped {rota.skip_cycles(2).values()}")
   print_turns(edit rota, 5)
+  rota.rename(3, 7)
+  Console.print("members {rota.member_list()}")
 }
+
+// Prints: preview [1, 2, 1, 3, 1, 2, 1, 2, 1, 3]
+// Prints: turns [1, 2, 1]
+// Prints: turns [3, 2]
+// Prints: 1 has -0.5
+// Prints: 3 has 0.4
+// Prints: 4 has 0.1
+// Prints: cycle 10
+// Prints: skipped [10, 8, 2]
+// Prints: turns [3, 1, 3, 1, 3]
+// Prints: members [1, 7, 4]

@@ -9,3 +9,5 @@ fn main() {
   rota.add(Backend { host: "a", port: 81 }, 2)
   Console.print("{List.filled_by(7, _ => rota.next()?.port else panic("somebody is active"))}")
 }
+
+// Prints: [80, 81, 80, 80, 81, 80, 80]

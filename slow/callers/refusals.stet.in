@@ -11,3 +11,10 @@ fn main() {
   _ = Rota<Text>.restore(`{`) catch e { Console.print(e.name) }
   _ = Rota<Text>.restore(`{"version":2}`) catch e { Console.print(e.name) }
 }
+
+// Prints: nobody
+// Prints: []
+// Prints: unknown_member
+// Prints: duplicate_member
+// Prints: not_a_save
+// Prints: unknown_version

@@ -14,3 +14,10 @@ fn main() {
 
   Console.print(List.filled_by(6, _ => rota.next() else "nobody").join(" "))
 }
+
+// Prints: a
+// Prints: d has 0
+// Prints: c has 0.2
+// Prints: b has 0.3
+// Prints: a has -0.5
+// Prints: b c a b a c

@@ -11,3 +11,5 @@ fn main() {
   rota.add(["c", "d"], 2)
   Console.print(rota.preview(limit.n).map(pair => pair.join("")).join(" "))
 }
+
+// Prints: ab cd ab ab cd ab ab
