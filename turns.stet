@@ -136,33 +136,38 @@ pub fn Rota.add(edit self, take member: Member, weight: Int) fails Problem {
   // With this tested, a caller's proof can use the claims on weights without `is_valid`.
   if @members.size != @ledger.accounts.size { panic("every member has an account") }
 
-  if @removed.position(member) is some(at) {
-    // It comes back, and takes the credit that was kept for it.
-    remove_in_order(edit @removed, at)
-    @ledger.add(weight, taken: at)
-  } else if @replacements.swap_remove(member) is some(newcomer) {
-    // It comes back, and takes its credit back from a newcomer, which starts again as if it had
-    // just been added. So the new account gets what that newcomer is now due, and the two swap.
-    taken = @replace_last_removed(newcomer)
-    @ledger.add(weight, taken)
-    last = in_range(@members.size, @ledger.accounts.size)
-    @ledger.swap_credit(in_range(@members.position(newcomer), last), last)
+  // Choose which of the removed members' credits is taken, if any.
+  holder = @replacements.swap_remove(member)
+  taken: Size? = if @removed.position(member) is some(own) {
+    // It comes back, and its credit was kept for it.
+    own
+  } else if holder is some(newcomer) {
+    // It comes back for the credit that a newcomer holds. That one starts again, as if just added.
+    @replace_last_removed(newcomer)
   } else {
     // It's a newcomer.
-    taken = @replace_last_removed(member)
-    @ledger.add(weight, taken)
+    @replace_last_removed(member)
   }
 
+  if taken is some(at) { remove_in_order(edit @removed, at) }
   @members.put(member)
+  @ledger.add(weight, taken)
+
+  // The new account got the credit that's meant for the holder, which still has this member's.
+  if holder is some(newcomer) {
+    last = in_range(@members.size - 1, @ledger.accounts.size)
+    @ledger.swap_credit(in_range(@members.position(newcomer), last), last)
+  }
 }
 
-// Has a newcomer replace the last removed member, and returns where that one's credit is among the
-// removed members'. It's none if there's nobody to replace.
+// Records that a newcomer replaces the last removed member, and returns that one's position in
+// `removed`. It's none if there's nobody to replace.
 fn Rota.replace_last_removed(edit self, newcomer: read Member) -> Size? {
+  claim if result is some(at) { at < @removed.size }
+
   if @removed.is_empty() { return none }
   last = @removed.size - 1
   @replacements[@removed.key_at(last)] = newcomer
-  remove_in_order(edit @removed, last)
   last
 }
 
