@@ -1,11 +1,11 @@
 # turns
-Hands out turns among weighted members, smoothly interleaved. With weights of 5 and 2, the turns go
-`a b a a b a a`, and nobody is ever a whole turn ahead or behind. You can suspend members, change
-their weights, rename them, preview the coming turns, skip whole cycles, and save a rota to carry on
-from later.
+This package hands out turns among weighted members, such as requests among backends, and interleaves
+them smoothly. With weights of 5 and 2, the turns go `a b a a b a a`, and nobody is ever a whole turn
+ahead or behind. Members can come, go and change while it runs.
 
-Add it to your project with `stet add PATH/TO/turns lib/turns`, which takes a minute or so. To try
-it in a new one, start with `stet new DIR tool empty`, and put this in src/main.stet:
+## Getting started
+Add the package to your project with `stet add PATH/TO/turns lib/turns`. To try it in a new one, start
+with `stet new DIR tool empty`, put this in src/main.stet, and run it with `stet run`.
 
 ```stet
 import lib/turns { Rota }
@@ -21,56 +21,81 @@ fn main() {
 }
 ```
 
-demo/main.stet is a longer program. A member can be a name, an id, or anything else that can be a
-Map's key. A Rota is an ordinary value, so tasks that share one should keep it in a shared type.
+A member can be a name, an id, or anything else that can be a Map's key. A Rota is an ordinary value,
+so tasks that share one should keep it in a shared type. demo/main.stet is a longer program.
 
 | Call | What it does |
 |-|-|
-| `add(member, weight)` | Registers a member. A weight is 0 or more, and all of them together have to fit in an Int. |
+| `add(member, weight)` | Registers a member, which goes last in the order. Its weight is 0 or more. |
 | `next()` | Gives a turn, and returns whose it is, or none if nobody is active. |
 | `preview(count)` | Returns whose the coming turns are, without taking them. It's empty if nobody is active. |
-| `suspend(member)`, `resume(member)` | Leaves a member out for a while. It keeps its credit, and earns none meanwhile. |
-| `set_weight(member, weight)` | Changes its share from the next turn on. It keeps its credit. |
-| `rename(member, name)` | Gives it a new name. It keeps its weight, suspension, credit and place in the order, and the old name is free. |
-| `remove(member)` | Takes a member out. Its credit is kept until it's added again, or a newcomer replaces it. |
+| `suspend(member)`, `resume(member)` | Leaves a member out for a while, and lets it back in. |
+| `set_weight(member, weight)` | Changes its share from the next turn on. |
+| `rename(member, name)` | Gives it a new name. |
+| `remove(member)` | Takes it out. If it will return, use `suspend`, since a newcomer could take its credit. |
 | `skip_cycles(count)` | Takes that many cycles of turns, and returns how many each member got. |
-| `cycle_length()` | The turns in a cycle, which is the sum of the active weights. |
-| `status(member)`, `member_list()` | A member's weight, suspension and credit, and who the members are. |
-| `save()`, `Rota<Member>.restore(text)` | Returns the rota as JSON text, and makes a rota from that. |
+| `cycle_length()` | Returns the number of turns in a cycle, which is the sum of the active weights. |
+| `status(member)`, `member_list()` | Return a member's weight, suspension and credit, and who the members are. |
+| `save()`, `Rota<Member>.restore(text)` | Return the rota as JSON text, and make a rota from that. |
 
-A call fails with a `Problem`, and changes nothing, if a member is unknown or added twice, a new name
-is taken, a weight is negative, or the weights or the skipped turns add up to more than an Int holds.
-`restore` has its own reasons, which are below.
+A change or a skip fails with a `Problem`, and changes nothing, if a member is unknown or added twice,
+a new name is taken, a weight is negative, or the weights or the skipped turns add up to more than an
+Int holds. A negative count for `preview` or `skip_cycles` panics in your code, so test a count that
+comes from outside first, as with `Size.of(count)`.
 
-A name is taken if another member has it, or a removed one whose credit is still kept, and `rename`
-then fails with `:duplicate_member`. Only the newcomer that holds that credit may take such a name. To
-free it for another, add the removed member again, rename it to an unused name, and remove it.
+## The rules
+A member is *active* if it has some weight and isn't suspended. Its *credit* is its exact share of the
+turns so far, less the turns that it had, and only active members have a share. Below, n is the most
+members that there have been at once. In a restored rota it starts as the number of credits in the save.
 
-## How it picks
-A member is *active* if it has some weight and isn't suspended. Its *credit* is its exact share of
-the turns so far, less the turns that it had. Its next turn is *available* while its credit isn't
-negative, and *falls due* when its credit would reach 1. The available turn that falls due soonest
-goes next. An overdue turn counts as due now, however late it is. NOTES.md has the rules for ties.
+**Turns**
+- Only an active member is picked, and somebody is picked whenever anybody is active.
+- A member's turn is *available* while its credit isn't negative, and *falls due* when its credit would
+  reach 1. The available turn that falls due soonest goes next, and all overdue turns count as due now.
+- With fixed weights from a fresh start, every member is always less than one turn from its exact share,
+  and each full cycle matches the weights exactly. A start is fresh whatever changes came before the
+  first turn.
+- A preview equals the turns that follow, if nothing changes after it.
+- Skipping cycles gives each member the turns, and leaves it the credit, that calling `next` would.
 
-With fixed weights from a fresh start, credit stays between -1 and 1. A start is fresh whatever was
-added, removed, suspended, resumed or reweighted before the first turn. A rename isn't a turn or a
-change of weights, so it doesn't end a fresh start, whenever it comes.
+**Credit**
+- A member that's there for two turns in a row keeps its credit, whatever changes come between them.
+  Suspending, resuming and changing a weight alter nobody's.
+- A removed member's credit is kept for it to come back to, until a replacement is final. Nobody comes
+  back suspended.
+- A newcomer *replaces* the last member that was removed and hasn't come back or been replaced, and
+  takes over its credit. If there's no such member, it starts with none.
+- A replacement is final once a turn is taken. Until then the credit isn't the newcomer's own, so the
+  removed member takes it back if it returns, and a newcomer that leaves may come back with another.
+  Adding or removing a member alters nobody else's credit in any other way.
+- Nobody's credit ever passes 1.5 * (n - 1) turns either way.
+- Credit is an exact fraction while it has a common denominator that's a multiple of the cycle length
+  and fits in an Int. Otherwise the first turn after a change rounds each credit toward 0, by less than
+  n / 2^62 of a turn. The losses of many roundings can add up, and the other rules go by what's left.
 
-Later changes can push credit further, which no rule could prevent, but never past 1.5 * (n - 1)
-turns either way, if there have been up to n members at once. Later turns even it out, but only among
-the active members. While a member that's removed, suspended or without weight holds a debt, the
-active ones stay owed that much between them, and while it holds credit they stay that far ahead.
-Cycles still come to match the weights. NOTES.md has an example.
+**Names**
+- A renamed member keeps its weight, suspension, credit and place in the order, and its old name is
+  free. The turns that follow are those that would have followed, so a rename doesn't end a fresh start.
+- A rename fails with `:unknown_member` just when there's no such member, and otherwise with
+  `:duplicate_member` just when the name is taken. A name is taken if another member has it, or a
+  removed one whose credit is still kept, even a credit of 0. The newcomer that holds that credit may
+  take the name, and then counts as that member, come back.
 
-A removed member's credit is kept for it. A newcomer replaces the last member that was removed and
-hasn't come back or been replaced, and takes over its credit, or else starts with none. A replacement
-is final only once a turn is taken. A member that comes back before then has its own credit, but isn't
-suspended, and goes last in the order. For a member that will miss some turns and then return, use
-`suspend`, since a newcomer could take its credit if it's removed.
+## What to expect after changes
+The limit of one turn can't hold through changes, whatever the rule for picking. If you suspend each of
+four equal members as soon as it has had a turn, the last is owed 13/12 of a turn after three turns.
 
-Credit is an exact fraction while it has a common denominator that's a multiple of the cycle length
-and fits in an Int. Otherwise the first turn after a change rounds each credit toward 0, by less than
-n / 2^62 of a turn.
+Later turns even credit out, and cycles come to match the weights again. But while a removed or
+inactive member holds a debt, the active ones stay owed that much between them, and while it holds
+credit they stay that far ahead. If you add eight equal members, and six times take a turn and remove
+the one that got it, the two that stay are each owed 1.218 turns until newcomers take the debt over.
+
+Members that replace each other share one credit, so one of them may get no turns at all. If a stays
+while b and c replace each other on every turn, all with weight 1, then c gets half of the turns and b
+gets none. With `suspend` and `resume` each gets a quarter.
+
+To free a removed member's name, add that member again, rename it to an unused name, and remove it. If
+a newcomer holds its credit, these three calls take that credit back from the newcomer.
 
 ## Reloading members
 To take a new list of members, change only what differs, as demo/reload.stet does.
@@ -115,15 +140,11 @@ fn main() {
 ```
 
 Members on both lists keep their credit, suspension and place in the order, and take their new weight.
-Those that aren't on the new list are removed, in the order they were added, and newcomers are then
+Those that aren't on the new list are removed, in the order they were added, and the new ones are then
 added, in the list's order. An unchanged list changes nothing, and nor does one that's refused.
 
-There's one exception. If a member has been replaced since the last turn, and a reload brings it back,
-it takes its own credit back from the newcomer that held it, even if that newcomer stays.
-
-The time is in proportion to the number of members, at about 10 ms for 30,000. But each member that
-leaves costs a `remove`, and one that comes back while its credit is kept can cost as much. So a reload
-in which 30,000 leave takes about 3.5 s, and so does one that brings them all back.
+There's one exception. If a reload brings back a member that was replaced since the last turn, it takes
+its credit back from the newcomer, even if that newcomer stays.
 
 ## Saving and restoring
 A job that starts fresh on each run would starve its light members. This one, which is demo/job.stet,
@@ -155,14 +176,8 @@ fn main() {
 }
 ```
 
-The job won't build until it's allowed to edit its save. Add the last of these lines to its limits in
-package.stet, or run `stet needs src/main.stet --fix`, which does that for you.
-
-```
-limits src/main.stet
-  may run nothing
-  may edit rota.json
-```
+The job won't build until it's allowed to edit its save. Run `stet needs src/main.stet --fix`, or add
+the line `may edit rota.json` under `limits src/main.stet` in package.stet.
 
 `save` never fails, and changes nothing. The restored rota answers every later call as the saved one
 would have, ties and rounding included. Only these two calls need members that are `Json`, and they
@@ -177,18 +192,20 @@ white space and the order of fields don't matter.
   {"member":"b","weight":"2","suspended":false,"credit":"2"}],"removed":[]}
 ```
 
-- A member's credit is exactly `credit` / `denominator` turns. Nothing is rounded.
+- A member's credit is exactly `credit` / `denominator` turns.
 - Weights, credits and the denominator are whole numbers in strings, since many stores read JSON
   numbers as floats. A credit has to fit in an i128, and the others in an Int. A member is written as
   its own JSON, so such a store could still round one that's a number beyond 2^53.
-- `members` is in the order they were added.
-- `removed` has a `member` and a `credit` for each removed member whose credit is still kept, with the
+- `members` is in the order they were added. A newcomer whose replacement isn't final also has
+  `replaces`, which names the member whose credit it holds.
+- `removed` has a `member` and a `credit` for each removed member that hasn't been replaced, with the
   latest last.
-- A newcomer whose replacement isn't final yet also has `replaces`, naming the member whose credit it
-  holds.
 
-You can edit a save by hand. `restore` takes text or bytes, and fails with a `RestoreProblem` for just
-these reasons. If several apply it gives one of them, but another version always comes first.
+You can edit a save by hand. To take a member out, move it to `removed`, as
+`{"member":"b","credit":"2"}`. If you delete one that has credit, the save is refused.
+
+`restore` takes text or bytes, and fails with a `RestoreProblem` for just these reasons. If several
+apply it gives one of them, but another version always comes first.
 
 | Reason | When |
 |-|-|
@@ -199,137 +216,78 @@ these reasons. If several apply it gives one of them, but another version always
 | `:too_much_weight` | The weights, suspended ones included, add up to more than an Int holds. |
 | `:impossible_credit` | The denominator isn't positive, or the credits fail the test below. |
 
-Take all n credits, those in `removed` included. They have to add up to 0, and for each k from 1 to n,
-the k largest have to add up to at most 1.5 * k * (n - k) * `denominator`. So of two members, neither
-may be more than 1.5 turns from its share. It isn't enough to test each credit alone, since later
-turns could push one of two large credits past the limit. No rota has more than 2^32 credits, so more
-than that fail too.
+Take all n credits, those in `removed` included. There can be at most 2^32, and they have to add up to
+0. For each k from 1 to n, the k largest have to add up to at most 1.5 * k * (n - k) * `denominator`.
+So of two members, neither may be more than 1.5 turns from its share.
+
+## What it costs
+- A turn looks at every member, which takes about 40 ns for 10 members and 4 µs for 1,000.
+- The first turn after a change may have to count the credits in a new denominator. That takes several
+  times as long, with 10 ns more for each removed member that hasn't been replaced, and up to 0.5 µs
+  more if it rounds. It soon stops being needed if the same few cycle lengths keep coming back, but once
+  credit has been rounded, most changes of length need it. Until that turn, each `preview` does the same
+  work on a copy.
+- `remove` takes about 6 ns for each member, so removing 10,000 takes about 0.3 s. Adding back one that
+  wasn't the last to go takes about 4 ns for each one that's still out.
+- `rename` takes about 0.3 µs, and 3 ns more for each replacement that isn't final. It doesn't count as
+  a change for the cost of other calls.
+- A reload takes about 10 ms for 30,000 members, plus the cost of those that leave or come back. One in
+  which 30,000 leave takes about 3.5 s, and so does one that brings them all back.
+- Saving and restoring 100,000 members, with 50,000 removed ones, takes about 0.2 s in all.
+
+`skip_cycles` is immediate from a fresh start, or if nobody has any credit. After a change, or after
+restoring a rota that has some credit, it takes turns one by one until they repeat, usually for two or
+three cycles of the weights in lowest terms. That's a few milliseconds for ten members with weights in
+the thousands, but seconds or more for weights in the billions, and near the limit on weights it will
+never finish. Many small weights can be slow too: 10,000 members with weights of 1 to 100 took 29 s.
+
+Once a skip has played a cycle that changed no credit, later skips are immediate until the next change
+or restart, even with turns between them. Suspensions, resumptions and new weights that are all undone
+before the next turn never slow a skip. Removing a member and adding it back does count as a change.
 
 ## Releasing your program
 `stet release` needs no proofs from you, whichever calls you use and whatever your members are. You can
-have claims of your own, on your members' type or anywhere else. There are two limits if you ask for
-proofs about the package's calls.
+have claims of your own too, but there are two limits if they're about the package's calls.
 
-- Code that calls the package can say `must only panic explicitly`, but not `must not panic`. Showing
-  that no call panics takes the package's claims, and Stet doesn't use those for your line.
+- Code that calls the package can say `must only panic explicitly`, but not `must not panic`, since Stet
+  doesn't use the package's claims for that line.
 - If a claim of yours says what a call does to a rota, such as who is left after `remove`, Stet proves
   the package's claims again for your type of member. That can take a minute, and the prover may give
   up, as it does on that example if the type has a `()` in it. Then make yours a `tested claim`, or use
   Ints or Texts as members, and keep the rest in a Map.
 
-## What it costs
-A turn looks at every present member: about 40 ns for 10 members, and 4 µs for 1,000.
-
-The first turn after a change may have to count the credits in a new denominator, which takes several
-times as long, and up to 0.5 µs more if it rounds. That also goes through the credit of members that
-were removed and haven't been replaced, at about 10 ns each. It isn't needed when the denominator
-already suits the new cycle length. It soon does if the same few lengths keep coming back, but only
-until credit first has to be rounded. From then on, most changes of length need a new one. Until that
-turn is taken, each `preview` does the same work on a copy of all the credits.
-
-`remove` takes about 6 ns for each present member. Adding back a member that wasn't the last to go
-takes about 4 ns for each one that's still out. So removing 10,000 members takes about 0.3 s.
-
-`rename` takes about 0.3 µs, and 3 ns more for each replacement that isn't final yet. It doesn't count
-as a change for the cost of turns, previews or skips.
-
-From a fresh start, or if nobody has any credit, `skip_cycles` is immediate, whatever the weights and
-the count. Otherwise, after a change, it takes turns one by one until they repeat, usually for two or
-three cycles of the weights in lowest terms. That's a few milliseconds for ten members with weights in
-the thousands, but seconds or more for weights in the billions, and near the limit on weights it will
-never finish. Many small weights can be slow too, since each of those turns looks at every member:
-10,000 members with weights of 1 to 100 took 29 s. For this, restoring a rota that has some credit
-counts as a change.
-
-Once a skip has played a cycle that left every credit as it found it, later skips are immediate until
-the next change or restart, even with turns between them. Suspensions, resumptions and new weights that
-are all undone before the next turn don't count as a change, and never slow a skip. Removing a member
-and adding it back does count.
-
-Saving and restoring 100,000 members, with 50,000 removed ones, takes about 0.2 s in all.
-
 ## What's proved
-Here n is the most members that there have been at once. For a restored rota, it starts as the number
-of credits in the save.
-
-These rules go by the credit that the rota holds, which may have been rounded after a change. The limit
-on rounding is for one rounding, and the losses of many can add up.
-
-**Turns**
-- With fixed weights from a fresh start, every member is always less than one turn from its exact
-  share, and each full cycle matches the weights exactly. That holds whatever changes came before
-  the first turn.
-- A suspended member is never picked, and somebody is picked whenever anybody is active.
-- If any turn is available, the one that's picked is available, and no available turn falls due sooner.
-  All overdue turns count as due now.
-- A preview equals the turns that follow, if nothing changes after it.
-- Skipping cycles gives each member the turns, and leaves it the credit, that calling `next` would.
-
-**Changes**
-- Whatever changes come between two turns in a row, a member that's there for both keeps its credit,
-  even if it was removed and added again, or renamed.
-- Suspending, resuming and changing a weight alter nobody's credit. Adding or removing a member
-  leaves the others' alone, except when it takes its own back from a newcomer that joined since the
-  last turn.
-- A newcomer takes the credit of the last member that was removed and hasn't come back or been
-  replaced, and otherwise starts with none.
-- A member that comes back has its own credit, unless its replacement is final. Credit that a newcomer
-  took over isn't its own until a turn is taken, so if it leaves before then, it may come back with a
-  different credit. Nobody comes back suspended.
-- A rename changes nobody's weight, suspension, credit or place in the order. The turns that follow are
-  those that would have followed, with the new name in place of the old, and nothing is kept under the
-  old name.
-- The first turn after a change starts from exactly the credits that the change left, if they have a
-  common denominator that's a multiple of the cycle length and fits in an Int. Otherwise each is
-  rounded toward 0, by less than n / 2^62 of a turn.
-- Whatever changes are made, nobody's credit passes 1.5 * (n - 1) turns either way. A member that
-  replaces another starts from that one's credit, so the limit is on their turns together. One that's
-  replaced again and again may get no turns at all.
-
-**Saves**
-
-These are about what a save holds. Writing that as JSON and reading it back are only tested.
-- What a rota saved is never refused. It gives the same members, weights, suspensions, credits, removed
-  members and replacements, and the same turns follow if nothing changes.
-- A save that has been read is refused just when it has a duplicate member, a negative weight, too much
-  weight or impossible credit, and the reason that's given is one that applies. Otherwise the rota has
-  just what the save says.
-- However a save was edited or damaged, a rota that's restored from it keeps every rule here that
-  doesn't need a fresh start.
-
-**Calls**
+- Every point under "The rules" is proved.
 - A change or a skip is refused only for the reasons below the table of calls, and then changes nothing.
-- A rename is refused as unknown just when there's no such member, and otherwise as a duplicate just
-  when the new name is taken, which it may be by a removed member.
 - `status` reports the weight, suspension and credit that the rota holds, with the credit as a float.
-- No call panics. That leaves out running out of memory, or of the 2^32 - 1 members that a Set holds.
-  It also leaves out a member's own code for JSON, and a member that's nested too deeply for the stack.
-  A negative count for `preview` or `skip_cycles` panics in your code, before the call. So test a count
-  that comes from outside first, as with `Size.of(count)`.
+- What a save holds is never refused. It gives the same members, weights, suspensions, credits, removed
+  members and replacements, and the same turns follow if nothing changes.
+- A save that has been read is refused just when one of the table's last four reasons applies, and for
+  one that does. Otherwise the rota has just what the save says, and keeps every rule that doesn't need
+  a fresh start, however the save was edited.
+- No call panics. That leaves out running out of memory, or of the 2^32 - 1 members that a Set holds. It
+  also leaves out a member's own code for JSON, and a member that's nested too deeply for the stack.
 
-laws.stet states the promises that take several calls, and that no call panics. The rest are claims in
-turns.stet, saving.stet and ledger.stet. Some are about a *valid* rota, and it's proved that every rota
-is one. The claims are proved for members that are Ints. Apart from the promises that take several
-calls, they're proved for Texts too. Other kinds of member run the same code. Nothing is proved about
-how long a call takes.
+The claims are in turns.stet, saving.stet and ledger.stet, and laws.stet has those that take several
+calls. They're proved for members that are Ints and, apart from those that take several calls, for
+Texts. Other kinds of member run the same code. Nothing is proved about how long a call takes.
 
 ## What's only tested
-- That cycles match the weights again after changes, and that credit comes back within one turn once
-  every member is active and every removed one has been replaced.
-- That the picks stay with those of a rota that never rounds. They can differ only where the rounding
-  so far could decide between two members.
-- That a skip is immediate when "What it costs" says so.
-- That removed members don't slow down a turn, unless it's the first after a change.
-- Which `Problem` a refused call fails with, other than `rename`.
-- The JSON of a save: that it has the format above, that it reads back, and which texts are refused as
-  `:not_a_save` or `:unknown_version`.
-- That changes after a restart, and the turns after those, go exactly as they would have without it.
-- That reloading as shown above does what it says. demo/reload.tests checks drawn runs of reloads.
-- That a separate project can release a program that uses the package, and gets the same answers as
-  from its ordinary build. slow/release.sh tries the examples above, and every call with 19 kinds of
-  member, saving 16 of them, both with claims in the program and without. It's run by hand.
+- After changes, cycles match the weights again. Credit comes back within one turn once every member is
+  active and every removed one has been replaced.
+- The picks differ from those of a rota that never rounds only where the rounding so far could decide
+  between two members.
+- A skip is immediate when "What it costs" says so, and removed members slow only the first turn after a
+  change. test/large.stet times a large save, and the other times were measured by hand.
+- A refused call other than `rename` fails with the right `Problem`.
+- A save's JSON has the format above and reads back, and the right texts are refused as `:not_a_save`
+  or `:unknown_version`.
+- Changes after a restart, and the turns after those, go exactly as they would have without it.
+- Reloading, and freeing a removed member's name, work as described above.
+- A separate project can release a program that uses the package, and gets the same answers as from its
+  ordinary build. slow/release.sh, which is run by hand, tries the examples above, and every call with
+  19 kinds of member, saving 16 of them, both with claims in the program and without.
 
-tests/model.tests compares every call with a plain model, for small weights. tests/exact.tests
-compares picks, previews, credit and refusals with one that keeps fractions of any size, for up to 32
-members and weights up to the limit. tests/restarts.tests compares a rota that's restarted with one
-that isn't. test/large.stet times a large save, and the other times above were measured by hand.
+tests/model.tests also compares every call with a plain model, and tests/exact.tests compares picks,
+credit and refusals with a model that never rounds, for up to 32 members and weights up to the limit.
+NOTES.md has the finer rules, such as those for ties.

@@ -168,7 +168,7 @@ test "a third of a turn stays exact through totals that have no common multiple 
   }
 }
 
-// NOTES.md gives this case as the reason why the limit of one turn is only for fixed weights.
+// README.md gives this case as the reason why the limit of one turn is only for fixed weights.
 test "suspensions can leave a member over a turn behind, and it goes first" {
   var rota = rota_of([1, 1, 1, 1])
   for _ in 0..3 { rota.suspend(rota.next() else panic("somebody is active")) }

@@ -15,7 +15,7 @@ test "removing a member leaves the others as they were, and its credit to a newc
   expect credits(rota) == [-0.5, 0.5, 0.5, -0.5, 0.0]
 }
 
-// NOTES.md gives this case. The two that stay already get every turn, so there are none to give
+// README.md gives this case. The two that stay already get every turn, so there are none to give
 // them.
 test "credit isn't paid back while removed members hold the debt, but is once they're replaced" {
   var rota = numbered([1; 8])
@@ -120,7 +120,7 @@ test "members that come and go don't cost the others their share" {
   expect credits(rota).all(credit => credit.abs() < 1.0)
 }
 
-// NOTES.md gives this case.
+// README.md gives this case.
 test "members that replace each other share one credit, and suspended ones don't" {
   var replacing = rota_of([1]), suspending = rota_of([1, 1, 1]), letters = "", fair_letters = ""
   rivals: List<Text> = ["b", "c"]

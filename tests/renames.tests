@@ -77,7 +77,7 @@ test "a save goes by the new name" {
   expect spell(edit rota, 6) == "yaayaa"
 }
 
-// NOTES.md says why.
+// Its credit is kept under that name, so it couldn't otherwise come back for it.
 test "a removed member's name is taken for as long as it can come back for its credit" {
   var rota = rota_after_turns([5, 3, 2], "a")
   rota.remove("b")
