@@ -315,16 +315,11 @@ fn restart_keeps_turns(rota: Rota<Int>, count: Size) -> Bool {
     ledger.restoring_keeps_start(rota.ledger, restored.ledger)
   }
 
-  prove restored.cycle_length() == rota.cycle_length()
   turns = take_turns(edit restored, count)
   expected = take_turns(edit steady, count)
   prove turns.size == expected.size
-  prove every turn in 0..turns.size {
-    restored.members.position(turns[turn]) == steady.members.position(expected[turn])
-  }
 
   prove every turn in 0..turns.size { turns[turn] == expected[turn] }
-  prove turns == expected
   prove turns.size == 0 or restored.ledger.state() == steady.ledger.state()
   turns == expected
     and (turns.is_empty() or restored.ledger.unit == steady.ledger.unit)

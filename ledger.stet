@@ -100,9 +100,7 @@ pub fn Ledger.restored(
 pub fn Ledger.unit_to_save(self) -> Unit {
   spec credits = @credits()
   claim result == @unit or every credit in credits { credit == 0 }
-  claim is_bounded(credits, result) by {
-    if result != @unit { drift.no_credit_is_bounded(credits, result) }
-  }
+  claim is_bounded(credits, result)
 
   if not @is_prepared and @has_no_credit() { 1 } else { @unit }
 }

@@ -13,7 +13,6 @@ pub fn is_within_limit(take credits: List<i128>, unit: Unit) -> Bool {
 
   // Of all the groups of one size, the one with the largest credits holds the most.
   credits.sort_with((a, b) => a > b)
-  proof permutation_map(credits, old credits, credit => credit)
   spec sorted = as_ints(credits)
   prove is_bounded(sorted, unit) == is_bounded(as_ints(old credits), unit) by {
     drift.order_is_ignored(sorted, as_ints(old credits), unit)

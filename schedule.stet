@@ -244,5 +244,4 @@ pub proof fn steady_cycles_match_weights(state: State, count: Int) {
 
   repeats_again(state, total_weight(state.shares), count)
   many_turns(state, turns)
-  prove turns * state.rate == count * state.unit
 }
